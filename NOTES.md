@@ -1,0 +1,22 @@
+# Notes
+
+## Open questions
+- **Unequal entitlements and efficiency can conflict.** If one party already has everything it gave
+  points to, and is still short of its entitlement, the only way to match the entitlements is to take
+  from the other for nobody's benefit. SPEC.md rules that out ("No other division helps one without
+  hurting the other"), so the package stops there, and says that the entitlements aren't matched.
+- **Are points whole numbers?** SPEC.md doesn't say. They are here.
+- **Who gets an item that neither party gave a point to?** It makes no difference to the points, so
+  it isn't refused. It goes whole to the first party.
+
+## Rules that must always hold
+1. Every item is handed out exactly once. At most one is split, and its portions add up to exactly one.
+2. With equal entitlements, we both receive the same number of our own points, and at least half.
+3. With unequal ones, our points are in the ratio of our entitlements, unless whoever is short already
+   has everything they want.
+4. No other division helps one of us without hurting the other.
+5. The curve has all the efficient trade-offs, and nothing else.
+6. An item that can't be divided is never settled by splitting it. We're shown the settlement on each
+   side of it.
+
+## Other rules
