@@ -1,0 +1,27 @@
+// What the two parties bring to the table.
+
+// What each party has to spread over the items.
+pub const total_points = 100
+
+pub type Points = Int where 0 <= it <= total_points
+pub type Party = first | second
+
+// `first` and `second` are the points that each party put on the item.
+pub data Item { name: Text, first: Points, second: Points }
+
+// A party's points add up to `total`, which isn't a hundred.
+pub data WrongTotal { party: Party, total: Int }
+
+WrongTotal is Shown {
+  fn text(self) -> Text {
+    "the {@party.name} party's points add up to {@total}, and must add up to {total_points}"
+  }
+}
+
+// Points aren't rescaled, since a wrong total usually means a forgotten item or a typing mistake.
+pub fn check_totals(items: [Item]) fails WrongTotal {
+  first = items.sum(item => item.first)
+  second = items.sum(item => item.second)
+  if first != total_points { fail WrongTotal { party: :first, total: first } }
+  if second != total_points { fail WrongTotal { party: :second, total: second } }
+}

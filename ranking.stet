@@ -1,0 +1,16 @@
+// Ranks items by the ratio of the two valuations, from the one that most clearly belongs with the
+// first party to the one that most clearly belongs with the second.
+import ./dispute { Item }
+
+// Items with the same ratio stay in the order that they were given.
+pub fn rank(items: [Item]) -> List<Item> {
+  var ranking = copy items
+  ranking.sort_with(ranks_before)
+  ranking
+}
+
+// Whether a.first / a.second is more than b.first / b.second. An item that the second party doesn't
+// want counts as infinite even if it's 0 / 0, which would otherwise tie with every item.
+pub fn ranks_before(a: Item, b: Item) -> Bool {
+  b.second > 0 and (a.second == 0 or a.first * b.second > b.first * a.second)
+}
