@@ -1,0 +1,38 @@
+// Exact fractions, for the portions of a split item and the points that they bring.
+
+// It's always in lowest terms, so equal fractions are `==`. Its parts are wider than an Int because
+// they are multiples of the entitlements, which can be any positive Int.
+pub type Fraction { pub readonly numerator: i128, pub readonly denominator: i128 }
+  where numerator >= 0 and denominator > 0
+
+pub Fraction is Equal
+
+pub Fraction is Shown {
+  fn text(self) -> Text {
+    if @denominator == 1 { "{@numerator}" } else { "{@numerator}/{@denominator}" }
+  }
+}
+
+pub fn reduced(numerator: i128, denominator: i128) -> Fraction {
+  require numerator >= 0, denominator > 0
+
+  divisor = greatest_common_divisor(numerator, denominator)
+  Fraction { numerator: numerator / divisor, denominator: denominator / divisor }
+}
+
+pub fn whole(number: Int) -> Fraction {
+  require number >= 0
+
+  Fraction { numerator: number, denominator: 1 }
+}
+
+// An approximation, for display.
+pub fn Fraction.to_float(self) -> F64 { F64(@numerator) / F64(@denominator) }
+
+fn greatest_common_divisor(a: i128, b: i128) -> i128 {
+  require a >= 0, b > 0
+
+  var divisor = b, remainder = a % b
+  while remainder > 0 { (divisor, remainder) = (remainder, divisor % remainder) }
+  divisor
+}

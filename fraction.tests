@@ -1,0 +1,13 @@
+expect "{reduced(150, 225)}" == "2/3"
+expect "{reduced(120, 2)}" == "60"
+expect reduced(0, 7) == whole(0)
+expect reduced(3, 8).to_float() == 0.375
+expect reduced(i128.max_value(), i128.max_value()) == whole(1)
+
+test "a fraction keeps its value, in lowest terms" (top: u16, bottom: u16, factor: u64) {
+  (numerator, denominator) = (Int(top), Int(bottom) + 1)
+  scale = i128(factor) + 1
+  fraction = reduced(numerator * scale, denominator * scale)
+  expect fraction.numerator == numerator / numerator.gcd(denominator)
+  expect fraction.denominator == denominator / numerator.gcd(denominator)
+}
