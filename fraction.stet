@@ -26,6 +26,13 @@ pub fn whole(number: Int) -> Fraction {
   Fraction { numerator: number, denominator: 1 }
 }
 
+// What's left of one whole.
+pub fn Fraction.complement(self) -> Fraction {
+  require @numerator <= @denominator
+
+  Fraction { numerator: @denominator - @numerator, denominator: @denominator }
+}
+
 // An approximation, for display.
 pub fn Fraction.to_float(self) -> F64 { F64(@numerator) / F64(@denominator) }
 

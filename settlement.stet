@@ -1,0 +1,40 @@
+// Who gets what.
+import ./curve { Corner }
+import ./dispute { Item }
+import ./fraction { Fraction }
+
+// `first` and `second` are the items that each party gets whole. Each party's points are by its own
+// valuations, and include its portion of the split item.
+pub data Settlement {
+  first: List<Item>,
+  second: List<Item>,
+  split: Split?,
+  first_points: Fraction,
+  second_points: Fraction,
+}
+
+// `first` and `second` are each party's portion of the item. Neither is zero.
+pub data Split { item: Item, first: Fraction, second: Fraction }
+
+pub fn at_corner(ranking: [Item], corner: Corner) -> Settlement {
+  Settlement {
+    first: ranking[..corner.cut],
+    second: ranking[corner.cut..],
+    split: none,
+    first_points: fraction.whole(corner.first_points),
+    second_points: fraction.whole(corner.second_points),
+  }
+}
+
+// Starts at a corner, and moves `portion` of the next item to the first party.
+pub fn past_corner(ranking: [Item], corner: Corner, portion: Fraction) -> Settlement {
+  item = ranking[corner.cut]
+  (moved, parts) = (portion.numerator, portion.denominator)
+  Settlement {
+    first: ranking[..corner.cut],
+    second: ranking[corner.cut + 1..],
+    split: Split { item, first: portion, second: portion.complement() },
+    first_points: fraction.reduced(corner.first_points * parts + item.first * moved, parts),
+    second_points: fraction.reduced(corner.second_points * parts - item.second * moved, parts),
+  }
+}
