@@ -1,21 +1,35 @@
-// Finds the point on the curve where the parties are equally satisfied.
+// Finds the point on the curve where the parties' points are in the ratio of their entitlements.
 //
 // The procedure gives each item to whoever values it more, which is a corner of the curve. Moving
 // the most closely valued item across is a step to the next corner, so it ends at this same point.
 import ./curve { Corner, Curve }
+import ./dispute { Entitlements }
 import ./fraction
 import ./settlement { Settlement, at_corner, past_corner }
 
-pub fn balance(curve: Curve) -> Settlement {
-  // At the last corner the first party has all of its points, so it can't be behind.
-  reached = curve.corners.find_where(corner => lead(corner) >= 0) else panic("the curve ends early")
-  after = curve.corners[reached]
-  if lead(after) == 0 { return at_corner(curve.ranking, after) }
+pub type Resolution =
+  // The parties' points are exactly in the ratio of their entitlements.
+  | matched(Settlement)
+  // One party has all of its points and is still short of its entitlement. Moving anything more
+  // would hurt the other and help nobody. This never happens with equal entitlements.
+  | unmatched(Settlement)
 
-  // The lead grows evenly between two corners, and this is how far along it reaches zero.
-  before = curve.corners[reached - 1]
-  past_corner(curve.ranking, before, fraction.reduced(-lead(before), lead(after) - lead(before)))
+pub fn balance(curve: Curve, entitlements: Entitlements) -> Resolution {
+  Curve { ranking, corners } = curve
+  reached = corners.find_where(corner => lead(corner, entitlements) >= 0)
+    else return :unmatched(at_corner(ranking, corners[corners.size - 1]))
+
+  excess = lead(corners[reached], entitlements)
+  if excess == 0 { return :matched(at_corner(ranking, corners[reached])) }
+  if reached == 0 { return :unmatched(at_corner(ranking, corners[0])) }
+
+  // The lead grows evenly between two corners, so this portion of the item brings it to zero.
+  before = corners[reached - 1]
+  shortfall = -lead(before, entitlements)
+  :matched(past_corner(ranking, before, fraction.reduced(shortfall, shortfall + excess)))
 }
 
-// How far the first party is ahead of the second.
-fn lead(corner: Corner) -> Int { corner.first_points - corner.second_points }
+// How far the first party is ahead of its entitlement. It's negative if the second is ahead.
+fn lead(corner: Corner, entitlements: Entitlements) -> i128 {
+  i128(corner.first_points) * entitlements.second - i128(corner.second_points) * entitlements.first
+}

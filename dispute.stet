@@ -9,6 +9,11 @@ pub type Party = first | second
 // `first` and `second` are the points that each party put on the item.
 pub data Item { name: Text, first: Points, second: Points }
 
+pub type Entitlement = Int where it > 0
+
+// Only the ratio matters, so these can be percentages, shares or cents invested.
+pub data Entitlements { first: Entitlement, second: Entitlement }
+
 // A party's points add up to `total`, which isn't a hundred.
 pub data WrongTotal { party: Party, total: Int }
 

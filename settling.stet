@@ -2,7 +2,7 @@
 
 pub module
 
-import ./balance { balance }
+import ./balance
 import ./curve
 import ./dispute
 import ./fraction
@@ -10,21 +10,27 @@ import ./settlement
 
 pub type Corner = curve.Corner
 pub type Curve = curve.Curve
+pub type Entitlement = dispute.Entitlement
+pub type Entitlements = dispute.Entitlements
 pub type Fraction = fraction.Fraction
 pub type Item = dispute.Item
 pub type Party = dispute.Party
 pub type Points = dispute.Points
+pub type Resolution = balance.Resolution
 pub type Settlement = settlement.Settlement
 pub type Split = settlement.Split
 pub type WrongTotal = dispute.WrongTotal
 
-pub data Outcome { settlement: Settlement, curve: Curve }
+pub data Outcome { resolution: Resolution, curve: Curve }
 
-// Divides the items so that the parties are equally satisfied. Each party's points must add up to a
-// hundred.
-pub fn settle(items: [Item]) -> Outcome fails WrongTotal {
+// Divides the items so that the parties' satisfaction matches their entitlements. Each party's
+// points must add up to a hundred.
+pub fn settle(
+  items: [Item],
+  entitlements: Entitlements = Entitlements { first: 1, second: 1 },
+) -> Outcome fails WrongTotal {
   efficient = trade_offs(items)
-  Outcome { settlement: balance(efficient), curve: efficient }
+  Outcome { resolution: balance.balance(efficient, entitlements), curve: efficient }
 }
 
 // Returns every efficient way to divide the items. Each party's points must add up to a hundred.

@@ -1,7 +1,12 @@
-import settling { Item, WrongTotal, settle }
+import settling { Entitlements, Item, WrongTotal, settle }
 import ./disputes { divorce, item, summary }
 
-fn settled(items: [Item]) -> Text { summary(settle(items).settlement) }
+fn settled(items: [Item], first: Int = 1, second: Int = 1) -> Text {
+  match settle(items, Entitlements { first, second }).resolution {
+    :matched(settlement) => summary(settlement)
+    :unmatched(settlement) => "unmatched: {summary(settlement)}"
+  }
+}
 
 test "the most closely valued item is the one that's split" {
   expect settled(divorce())
@@ -24,6 +29,31 @@ test "two items may have the same name and points" {
 test "an item that nobody wants goes to the first party" {
   expect settled([item("van", 100, 100), item("junk", 0, 0)])
     == "junk + 1/2 van = 50 | 1/2 van = 50"
+}
+
+test "the points follow the entitlements" {
+  items = [item("van", 70, 30), item("kiln", 30, 70)]
+  expect settled(items, 3, 2) == "van + 7/27 kiln = 700/9 | 20/27 kiln = 1400/27"
+  expect settled(items, 600, 400) == settled(items, 3, 2)
+  expect settled(items, 2, 3) == "20/27 van = 1400/27 | kiln + 7/27 van = 700/9"
+  expect settle(items) == settle(items, Entitlements { first: 50, second: 50 })
+}
+
+test "nobody is made to give up what the other doesn't want" {
+  items = [item("sign", 40, 0), item("van", 60, 50), item("kiln", 0, 50)]
+  expect settled(items, 2, 1) == "sign + van = 100 | kiln = 50"
+  expect settled(items, 3, 1) == "unmatched: sign + van = 100 | kiln = 50"
+  expect settled(items, 2, 5) == "sign = 40 | van + kiln = 100"
+  expect settled(items, 1, 3) == "unmatched: sign = 40 | van + kiln = 100"
+}
+
+test "the largest entitlements are exact" {
+  (van, most) = ([item("van", 100, 100)], Int.max_value())
+  expect settled(van, most, most) == "1/2 van = 50 | 1/2 van = 50"
+  :matched(settlement) =
+    settle(van, Entitlements { first: most, second: most - 1 }).resolution else panic("not matched")
+
+  expect "{settlement.first_points}" == "922337203685477580700/18446744073709551613"
 }
 
 expect settle([item("van", 100, 99)]) fails WrongTotal { party: :second, total: 99 }
