@@ -7,7 +7,7 @@ pub type Points = Int where 0 <= it <= total_points
 pub type Party = first | second
 
 // `first` and `second` are the points that each party put on the item.
-pub data Item { name: Text, first: Points, second: Points }
+pub data Item { name: Text, first: Points, second: Points, is_divisible: Bool = true }
 
 pub type Entitlement = Int where it > 0
 

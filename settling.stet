@@ -8,6 +8,7 @@ import ./dispute
 import ./fraction
 import ./settlement
 
+pub type Alternatives = balance.Alternatives
 pub type Corner = curve.Corner
 pub type Curve = curve.Curve
 pub type Entitlement = dispute.Entitlement

@@ -3,6 +3,10 @@ import settling { Item, Settlement }
 
 pub fn item(name: Str, first: Int, second: Int) -> Item { Item { name, first, second } }
 
+pub fn indivisible(name: Str, first: Int, second: Int) -> Item {
+  Item { name, first, second, is_divisible: false }
+}
+
 pub fn names(items: [Item]) -> List<Text> { items.map(each_item => each_item.name) }
 
 // A divorce in which both parties want all five items.
@@ -18,7 +22,7 @@ pub fn divorce() -> List<Item> {
 
 // Small weights make ties and unwanted items common.
 pub type Weight = Int where 0 <= it <= 12
-pub data Draft { first: Weight, second: Weight }
+pub data Draft { first: Weight, second: Weight, is_divisible: Bool }
 
 // Few enough that a test can try every way to hand them out.
 pub type Drafts = List<Draft> where 1 <= it.size <= 8
@@ -27,7 +31,12 @@ pub type Drafts = List<Draft> where 1 <= it.size <= 8
 pub fn dispute_of(drafts: [Draft]) -> List<Item> {
   firsts = spread(drafts.map(draft => draft.first))
   seconds = spread(drafts.map(draft => draft.second))
-  List.filled_by(drafts.size, at => item("item {at}", firsts[at], seconds[at]))
+  List.filled_by(drafts.size, at => Item {
+    name: "item {at}",
+    first: firsts[at],
+    second: seconds[at],
+    is_divisible: drafts[at].is_divisible,
+  })
 }
 
 fn spread(weights: [Int]) -> List<Int> {

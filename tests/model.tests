@@ -59,7 +59,7 @@ fn agrees(settlement: Settlement, score: Score) -> Bool {
 }
 
 test "equals get the points that the procedure gives them" (drafts: Drafts) {
-  items = dispute_of(drafts)
+  items = dispute_of(drafts).map(item => Item { ..item, is_divisible: true })
   :matched(settlement) = settle(items).resolution else panic("not matched")
   expect agrees(settlement, by_the_book(items, 1, 1))
   expect settlement.first_points == settlement.second_points
@@ -74,5 +74,6 @@ test "so do parties with any entitlements" (drafts: Drafts, first: u32, second: 
   match settle(items, entitlements).resolution {
     :matched(settlement) => expect score.is_matched and agrees(settlement, score)
     :unmatched(settlement) => expect not score.is_matched and agrees(settlement, score)
+    :indivisible(choice) => expect score.is_matched and agrees(choice.ideal, score)
   }
 }

@@ -1,10 +1,11 @@
 import settling { Entitlements, Item, WrongTotal, settle }
-import ./disputes { divorce, item, summary }
+import ./disputes { divorce, indivisible, item, summary }
 
 fn settled(items: [Item], first: Int = 1, second: Int = 1) -> Text {
   match settle(items, Entitlements { first, second }).resolution {
     :matched(settlement) => summary(settlement)
     :unmatched(settlement) => "unmatched: {summary(settlement)}"
+    :indivisible(choice) => "{summary(choice.to_first)}, or {summary(choice.to_second)}"
   }
 }
 
@@ -54,6 +55,25 @@ test "the largest entitlements are exact" {
     settle(van, Entitlements { first: most, second: most - 1 }).resolution else panic("not matched")
 
   expect "{settlement.first_points}" == "922337203685477580700/18446744073709551613"
+}
+
+test "an item that can't be divided gives the settlement on each side of it" {
+  items = [item("sign", 30, 10), indivisible("van", 50, 40), item("kiln", 20, 50)]
+  expect settled(items) == "sign + van = 80 | kiln = 50, or sign = 30 | van + kiln = 90"
+  :indivisible(choice) = settle(items).resolution else panic("the van was divided")
+  expect choice.item.name == "van"
+  expect summary(choice.ideal) == "sign + 2/3 van = 190/3 | kiln + 1/3 van = 190/3"
+}
+
+test "one of the alternatives may leave a party with nothing" {
+  expect settled([indivisible("van", 100, 100)]) == "van = 100 |  = 0, or  = 0 | van = 100"
+}
+
+test "it doesn't matter that an item can't be divided, if it needn't be" {
+  items = [indivisible("van", 70, 30), indivisible("kiln", 30, 70)]
+  expect settled(items) == "van = 70 | kiln = 70"
+  expect settled([indivisible("sign", 40, 0), item("van", 60, 100)])
+    == "sign + 3/8 van = 125/2 | 5/8 van = 125/2"
 }
 
 expect settle([item("van", 100, 99)]) fails WrongTotal { party: :second, total: 99 }
