@@ -20,3 +20,7 @@
    side of it.
 
 ## Other rules
+- Of items whose valuations are in the same ratio, those listed earlier go to the first party. If that
+  would split an item that can't be divided, and another order of those items wouldn't, that order is
+  used instead, for the curve too. If every order would, the alternatives follow the listed order.
+- Items may share a name. They're still separate items.

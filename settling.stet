@@ -7,6 +7,7 @@ import ./curve
 import ./dispute
 import ./fraction
 import ./settlement
+import ./ties
 
 pub type Alternatives = balance.Alternatives
 pub type Corner = curve.Corner
@@ -30,9 +31,20 @@ pub fn settle(
   items: [Item],
   entitlements: Entitlements = Entitlements { first: 1, second: 1 },
 ) -> Outcome fails WrongTotal {
-  efficient = trade_offs(items)
-  Outcome { resolution: balance.balance(efficient, entitlements), curve: efficient }
+  outcome = settle_in_order(items, entitlements)
+  if outcome.resolution is :indivisible(stuck)
+      and ties.sparing_order(outcome.curve.ranking, stuck) is some(reordered) {
+    return settle_in_order(reordered, entitlements)
+  }
+
+  outcome
 }
 
 // Returns every efficient way to divide the items. Each party's points must add up to a hundred.
 pub fn trade_offs(items: [Item]) -> Curve fails WrongTotal { curve.curve_of(items) }
+
+// Of items with the same ratio, those that are listed earlier go to the first party.
+fn settle_in_order(items: [Item], entitlements: Entitlements) -> Outcome fails WrongTotal {
+  efficient = trade_offs(items)
+  Outcome { resolution: balance.balance(efficient, entitlements), curve: efficient }
+}

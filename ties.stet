@@ -1,0 +1,57 @@
+// Items with the same ratio can cross in any order without changing anybody's points. This looks
+// for an order that doesn't stop in the middle of an item that can't be divided.
+import ./balance { Alternatives }
+import ./dispute { Item }
+import ./ranking { ranks_before }
+
+// Returns the same items, listed so that ranking them again spares every indivisible one. Returns
+// none if no order does.
+pub fn sparing_order(ranking: [Item], stuck: Alternatives) -> List<Item>? {
+  // Amounts are in the first party's points. It needs between `least` and `most` from tied items
+  // that it gets whole, and the divisible ones make up the rest.
+  ideal = stuck.ideal.first_points
+  secured = ranking.filter(item => ranks_before(item, stuck.item)).sum(item => item.first)
+  tied = ranking.filter(item => is_tied(item, stuck.item))
+  adjustable = tied.filter(item => item.is_divisible).sum(item => item.first)
+  rounded_down = Int(ideal.numerator / ideal.denominator)
+  rounded_up = if ideal.denominator == 1 { rounded_down } else { rounded_down + 1 }
+  (least, most) = (rounded_up - secured - adjustable, rounded_down - secured)
+
+  amounts = ranking.map(item => {
+    if is_tied(item, stuck.item) and not item.is_divisible { Int(item.first) } else { 0 }
+  })
+
+  chosen = try subset_between(amounts, least, most)
+  var front = List<Item>(), middle = List<Item>(), back = List<Item>()
+  for at, item in ranking {
+    if chosen.has(at) {
+      front.push(item)
+    } else if amounts[at] == 0 {
+      middle.push(item)
+    } else {
+      back.push(item)
+    }
+  }
+
+  front + middle + back
+}
+
+fn is_tied(a: Item, b: Item) -> Bool { not ranks_before(a, b) and not ranks_before(b, a) }
+
+// Returns the positions of some amounts whose sum is in the range. It keeps one subset for each
+// sum, and there are only a hundred points to add up.
+fn subset_between(amounts: [Int], least: Int, most: Int) -> List<Int>? {
+  var subsets = Map<Int, List<Int>>.of_pairs([(0, [])])
+  for at, amount in amounts {
+    if amount == 0 { continue }
+    for entry in subsets.entry_list() {
+      _ = subsets.get_or_insert(entry.key + amount, entry.value + [at])
+    }
+  }
+
+  for sum, positions in subsets {
+    if least <= sum <= most { return positions }
+  }
+
+  none
+}
