@@ -1,4 +1,5 @@
 // What the two parties bring to the table.
+import ./rules { adds_up }
 
 // What each party has to spread over the items.
 pub const total_points = 100
@@ -25,6 +26,8 @@ WrongTotal is Shown {
 
 // Points aren't rescaled, since a wrong total usually means a forgotten item or a typing mistake.
 pub fn check_totals(items: [Item]) fails WrongTotal {
+  claim succeeds == adds_up(items)
+
   first = items.sum(item => item.first)
   second = items.sum(item => item.second)
   if first != total_points { fail WrongTotal { party: :first, total: first } }

@@ -4,6 +4,20 @@ import ./dispute { Item }
 
 // Items with the same ratio stay in the order that they were given.
 pub fn rank(items: [Item]) -> List<Item> {
+  claim is_permutation(result, items) and is_ranked(result)
+
+  prove is_strict_weak_order(items, ranks_before) by {
+    prove every a in items {
+      every b in items {
+        every c in items {
+          not ranks_before(a, c) or ranks_before(a, b) or ranks_before(b, c)
+        }
+      }
+    } by {
+      ratios_chain(a, b, c)
+    }
+  }
+
   var ranking = copy items
   ranking.sort_with(ranks_before)
   ranking
@@ -13,4 +27,14 @@ pub fn rank(items: [Item]) -> List<Item> {
 // want counts as infinite even if it's 0 / 0, which would otherwise tie with every item.
 pub fn ranks_before(a: Item, b: Item) -> Bool {
   b.second > 0 and (a.second == 0 or a.first * b.second > b.first * a.second)
+}
+
+pub spec fn is_ranked(items: [Item]) -> Bool {
+  every later in 0..items.size {
+    every earlier in 0..later { not ranks_before(items[later], items[earlier]) }
+  }
+}
+
+proof fn ratios_chain(a: Item, b: Item, c: Item) {
+  claim not ranks_before(a, c) or ranks_before(a, b) or ranks_before(b, c)
 }
