@@ -33,3 +33,62 @@ pub spec fn is_trade(from: Corner, to: Corner) -> Bool {
     and to.first_points > from.first_points
     and to.second_points < from.second_points
 }
+
+// Any division at all, however many items it splits. The first party gets `shares[at] / parts` of
+// each item, and the second gets the rest.
+pub spec fn is_division(items: [Item], shares: [Int], parts: Int) -> Bool {
+  shares.size == items.size and parts > 0 and every share in shares { 0 <= share <= parts }
+}
+
+// What the parties get from such a division, in units of 1 / parts.
+pub spec fn first_gets(items: [Item], shares: [Int]) -> Int {
+  if items.size == 0 or shares.size == 0 { return 0 }
+  first_gets(items[1..], shares[1..]) + items[0].first * shares[0]
+}
+
+pub spec fn second_gets(items: [Item], shares: [Int], parts: Int) -> Int {
+  if items.size == 0 or shares.size == 0 { return 0 }
+  second_gets(items[1..], shares[1..], parts) + items[0].second * (parts - shares[0])
+}
+
+// Compared with `first / unit` and `second / unit` points, no division helps one party without
+// hurting the other.
+pub spec fn is_efficient(items: [Item], first: Int, second: Int, unit: Int) -> Bool {
+  opaque
+  every shares: [Int] {
+    every parts: Int {
+      if is_division(items, shares, parts) {
+        not is_improvement(
+          first_gets(items, shares) * unit - first * parts,
+          second_gets(items, shares, parts) * unit - second * parts,
+        )
+      }
+    }
+  }
+}
+
+pub spec fn is_improvement(first_gain: Int, second_gain: Int) -> Bool {
+  (first_gain > 0 and second_gain >= 0) or (first_gain >= 0 and second_gain > 0)
+}
+
+// Each corner is efficient, and no division is beyond the line between two that are neighbors.
+pub spec fn is_frontier(curve: Curve, items: [Item]) -> Bool {
+  corners = curve.corners
+  (every corner in corners {
+    is_efficient(items, corner.first_points, corner.second_points, 1)
+  }) and every at in 1..corners.size { has_nothing_beyond(items, corners[at - 1], corners[at]) }
+}
+
+pub spec fn has_nothing_beyond(items: [Item], from: Corner, to: Corner) -> Bool {
+  opaque
+  gain = to.first_points - from.first_points
+  loss = from.second_points - to.second_points
+  every shares: [Int] {
+    every parts: Int {
+      if is_division(items, shares, parts) {
+        loss * first_gets(items, shares) + gain * second_gets(items, shares, parts)
+          <= (loss * from.first_points + gain * from.second_points) * parts
+      }
+    }
+  }
+}

@@ -6,6 +6,7 @@ import ./balance
 import ./curve
 import ./dispute
 import ./fraction
+import ./rules { adds_up, is_frontier, spans }
 import ./settlement
 import ./ties
 
@@ -41,7 +42,12 @@ pub fn settle(
 }
 
 // Returns every efficient way to divide the items. Each party's points must add up to a hundred.
-pub fn trade_offs(items: [Item]) -> Curve fails WrongTotal { curve.curve_of(items) }
+pub fn trade_offs(items: [Item]) -> Curve fails WrongTotal {
+  claim succeeds == adds_up(items)
+  claim if succeeds { spans(result, items) and is_frontier(result, items) }
+
+  curve.curve_of(items)
+}
 
 // Of items with the same ratio, those that are listed earlier go to the first party.
 fn settle_in_order(items: [Item], entitlements: Entitlements) -> Outcome fails WrongTotal {

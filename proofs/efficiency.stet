@@ -1,0 +1,174 @@
+// Why the curve is efficient.
+//
+// Give each party's points a positive weight. The weighted total is highest when every item goes to
+// whoever it weighs more for, and a division with the highest total can't be improved on, or there
+// would be a higher one. For weights that make some item a toss-up, both corners beside that item
+// have the highest total, and so does every split of it.
+import ../curve { Corner, Curve, moves_one_item }
+import ../dispute { Item }
+import ../ranking { is_ranked }
+import ../rules {
+  adds_up, first_gets, first_total, has_nothing_beyond, has_right_points, is_division, is_efficient,
+  is_frontier, is_improvement, is_trade, second_gets, second_total, spans,
+}
+
+// The highest total, with weights p for the first party and q for the second.
+pub spec fn highest(items: [Item], p: Int, q: Int) -> Int {
+  items.sum(item => max(p * item.first, q * item.second))
+}
+
+proof fn none_is_higher(items: [Item], shares: [Int], parts: Int, p: Int, q: Int) {
+  require is_division(items, shares, parts)
+  decreases items.size
+  claim p * first_gets(items, shares) + q * second_gets(items, shares, parts)
+    <= highest(items, p, q) * parts
+
+  if items.size > 0 {
+    none_is_higher(items[1..], shares[1..], parts, p, q)
+    (a, b) = (p * items[0].first, q * items[0].second)
+    mix_is_at_most_larger(a, b, shares[0], parts)
+    prove highest(items, p, q) == highest(items[1..], p, q) + max(a, b)
+  }
+}
+
+proof fn mix_is_at_most_larger(a: Int, b: Int, share: Int, parts: Int) {
+  require 0 <= share <= parts
+  claim a * share + b * (parts - share) <= max(a, b) * parts
+}
+
+proof fn gains_raise_total(
+  a: Int,
+  b: Int,
+  parts: Int,
+  first: Int,
+  second: Int,
+  unit: Int,
+  p: Int,
+  q: Int,
+  top: Int,
+) {
+  require p > 0, q > 0, unit > 0
+  require p * a + q * b <= top * parts, p * first + q * second == top * unit
+  claim not is_improvement(a * unit - first * parts, b * unit - second * parts)
+
+  mul_monotonic(p * a + q * b, top * parts, unit)
+  multiply_both_sides(p * first + q * second, top * unit, parts)
+  prove p * (a * unit - first * parts) + q * (b * unit - second * parts) <= 0
+}
+
+pub proof fn highest_is_efficient(
+  items: [Item],
+  first: Int,
+  second: Int,
+  unit: Int,
+  p: Int,
+  q: Int,
+) {
+  require p > 0, q > 0, unit > 0, p * first + q * second == highest(items, p, q) * unit
+  claim is_efficient(items, first, second, unit)
+
+  prove every shares: [Int] {
+    every parts: Int {
+      if is_division(items, shares, parts) {
+        not is_improvement(
+          first_gets(items, shares) * unit - first * parts,
+          second_gets(items, shares, parts) * unit - second * parts,
+        )
+      }
+    }
+  } by {
+    none_is_higher(items, shares, parts, p, q)
+    gains_raise_total(
+      first_gets(items, shares),
+      second_gets(items, shares, parts),
+      parts,
+      first,
+      second,
+      unit,
+      p,
+      q,
+      highest(items, p, q),
+    )
+  }
+}
+
+// The weights are the points of the item after the corner, swapped, which makes it a toss-up.
+pub proof fn corner_is_highest(items: [Item], ranking: [Item], corner: Corner, p: Int, q: Int) {
+  require is_permutation(ranking, items), is_ranked(ranking), has_right_points(corner, ranking)
+  require corner.cut < ranking.size,
+    p == ranking[corner.cut].second,
+    q == ranking[corner.cut].first,
+    p > 0
+  claim p * corner.first_points + q * corner.second_points == highest(items, p, q)
+
+  (front, back) = (ranking[..corner.cut], ranking[corner.cut..])
+  prove every item in front { p * item.first >= q * item.second }
+  prove every item in back { p * item.first <= q * item.second }
+  sum_scaled(front, p, item => item.first, item => max(p * item.first, q * item.second))
+  sum_scaled(back, q, item => item.second, item => max(p * item.first, q * item.second))
+  prove highest(ranking, p, q) == highest(front, p, q) + highest(back, p, q)
+  permutation_sum(ranking, items, item => max(p * item.first, q * item.second))
+}
+
+proof fn trade_is_on_frontier(items: [Item], ranking: [Item], from: Corner, to: Corner) {
+  require is_permutation(ranking, items), is_ranked(ranking)
+  require has_right_points(from, ranking), has_right_points(to, ranking), is_trade(from, to)
+  claim is_efficient(items, from.first_points, from.second_points, 1)
+  claim is_efficient(items, to.first_points, to.second_points, 1)
+  claim has_nothing_beyond(items, from, to)
+
+  p = from.second_points - to.second_points
+  q = to.first_points - from.first_points
+  moves_one_item(ranking, from, to)
+  corner_is_highest(items, ranking, from, p, q)
+  highest_is_efficient(items, from.first_points, from.second_points, 1, p, q)
+  highest_is_efficient(items, to.first_points, to.second_points, 1, p, q)
+  prove every shares: [Int] {
+    every parts: Int {
+      if is_division(items, shares, parts) {
+        p * first_gets(items, shares) + q * second_gets(items, shares, parts)
+          <= (p * from.first_points + q * from.second_points) * parts
+      }
+    }
+  } by {
+    none_is_higher(items, shares, parts, p, q)
+  }
+}
+
+// This is the curve's only corner when nothing is contested.
+proof fn full_marks_are_efficient(items: [Item]) {
+  require adds_up(items)
+  claim is_efficient(items, 100, 100, 1)
+
+  prove highest(items, 1, 0) == 100 and highest(items, 0, 1) == 100
+  prove every shares: [Int] {
+    every parts: Int {
+      if is_division(items, shares, parts) {
+        first_gets(items, shares) <= 100 * parts
+          and second_gets(items, shares, parts) <= 100 * parts
+      }
+    }
+  } by {
+    none_is_higher(items, shares, parts, 1, 0)
+    none_is_higher(items, shares, parts, 0, 1)
+  }
+}
+
+pub proof fn curve_is_frontier(curve: Curve, items: [Item]) {
+  require adds_up(items), spans(curve, items), is_ranked(curve.ranking)
+  claim is_frontier(curve, items)
+
+  corners = curve.corners
+  prove every at in 1..corners.size {
+    has_nothing_beyond(items, corners[at - 1], corners[at])
+      and is_efficient(items, corners[at].first_points, corners[at].second_points, 1)
+  } by {
+    trade_is_on_frontier(items, curve.ranking, corners[at - 1], corners[at])
+  }
+
+  if corners.size == 1 {
+    full_marks_are_efficient(items)
+  } else {
+    trade_is_on_frontier(items, curve.ranking, corners[0], corners[1])
+  }
+}
