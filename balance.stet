@@ -2,9 +2,12 @@
 //
 // The procedure gives each item to whoever values it more, which is a corner of the curve. Moving
 // the most closely valued item across is a step to the next corner, so it ends at this same point.
-import ./curve { Corner, Curve }
+import ./curve { Corner, Curve, moves_one_item }
 import ./dispute { Entitlements, Item }
 import ./fraction
+import ./proofs/crossing { split_is_efficient, split_matches }
+import ./ranking { is_ranked }
+import ./rules { is_frontier, resolves, spans }
 import ./settlement { Settlement, at_corner, past_corner }
 
 pub type Resolution =
@@ -20,26 +23,36 @@ pub type Resolution =
 // `item`, which is the one that `ideal` splits.
 pub data Alternatives { item: Item, ideal: Settlement, to_first: Settlement, to_second: Settlement }
 
-pub fn balance(curve: Curve, entitlements: Entitlements) -> Resolution {
+// `items` is the list that the caller gave, which only the claims need.
+pub fn balance(curve: Curve, entitlements: Entitlements, items: ProofOnly<[Item]>) -> Resolution {
+  proved require spans(curve, items), is_frontier(curve, items), is_ranked(curve.ranking)
+  claim resolves(result, items, entitlements)
+
   Curve { ranking, corners } = curve
   reached = corners.find_where(corner => lead(corner, entitlements) >= 0)
     else return :unmatched(at_corner(ranking, corners[corners.size - 1]))
 
-  excess = lead(corners[reached], entitlements)
-  if excess == 0 { return :matched(at_corner(ranking, corners[reached])) }
-  if reached == 0 { return :unmatched(at_corner(ranking, corners[0])) }
+  after = corners[reached]
+  excess = lead(after, entitlements)
+  if excess == 0 { return :matched(at_corner(ranking, after)) }
+  if reached == 0 { return :unmatched(at_corner(ranking, after)) }
 
   // The lead grows evenly between two corners, so this portion of the item brings it to zero.
   before = corners[reached - 1]
   shortfall = -lead(before, entitlements)
-  ideal = past_corner(ranking, before, fraction.reduced(shortfall, shortfall + excess))
+  portion = fraction.reduced(shortfall, shortfall + excess)
+  proof moves_one_item(ranking, before, after)
+  proof split_matches(before, after, entitlements, portion)
+  proof split_is_efficient(items, ranking, before, after, portion)
+
   item = ranking[before.cut]
+  ideal = past_corner(ranking, before, portion)
   if item.is_divisible { return :matched(ideal) }
 
   :indivisible(Alternatives {
     item,
     ideal,
-    to_first: at_corner(ranking, corners[reached]),
+    to_first: at_corner(ranking, after),
     to_second: at_corner(ranking, before),
   })
 }

@@ -15,6 +15,8 @@ pub Fraction is Shown {
 
 pub fn reduced(numerator: i128, denominator: i128) -> Fraction {
   require numerator >= 0, denominator > 0
+  claim result.numerator * denominator == numerator * result.denominator
+  claim result.numerator <= numerator and result.denominator <= denominator
 
   divisor = greatest_common_divisor(numerator, denominator)
   Fraction { numerator: numerator / divisor, denominator: denominator / divisor }
@@ -38,8 +40,34 @@ pub fn Fraction.to_float(self) -> F64 { F64(@numerator) / F64(@denominator) }
 
 fn greatest_common_divisor(a: i128, b: i128) -> i128 {
   require a >= 0, b > 0
+  claim result > 0 and a % result == 0 and b % result == 0
 
   var divisor = b, remainder = a % b
-  while remainder > 0 { (divisor, remainder) = (remainder, divisor % remainder) }
+  while remainder > 0 {
+    decreases remainder
+    invariant divisor > 0 and remainder >= 0 and euclid(divisor, remainder) == euclid(a, b)
+
+    (divisor, remainder) = (remainder, divisor % remainder)
+  }
+
+  proof euclid_divides(a, b)
   divisor
+}
+
+spec fn euclid(a: Int, b: Int) -> Int {
+  decreases b
+
+  if a < 0 or b <= 0 { a } else { euclid(b, a % b) }
+}
+
+proof fn euclid_divides(a: Int, b: Int) {
+  require a >= 0, b >= 0, a + b > 0
+  decreases b
+  claim euclid(a, b) > 0 and a % euclid(a, b) == 0 and b % euclid(a, b) == 0
+
+  if b > 0 {
+    euclid_divides(b, a % b)
+    divisor = euclid(a, b)
+    prove a == (a / b * (b / divisor) + a % b / divisor) * divisor
+  }
 }

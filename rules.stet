@@ -1,7 +1,10 @@
 // The package's promises, as its claims state them. Nothing here is compiled, and none of it calls
 // the code that it judges.
+import ./balance { Alternatives, Resolution }
 import ./curve { Corner, Curve }
-import ./dispute { Item }
+import ./dispute { Entitlements, Item }
+import ./fraction { Fraction }
+import ./settlement { Settlement }
 
 pub spec fn first_total(items: [Item]) -> Int { items.sum(item => item.first) }
 pub spec fn second_total(items: [Item]) -> Int { items.sum(item => item.second) }
@@ -91,4 +94,100 @@ pub spec fn has_nothing_beyond(items: [Item], from: Corner, to: Corner) -> Bool 
       }
     }
   }
+}
+
+// A settlement's points, worked out from what it hands over, in units of 1 / unit_of(settlement).
+pub spec fn unit_of(settlement: Settlement) -> Int {
+  if settlement.split is some(split) { split.first.denominator } else { 1 }
+}
+
+pub spec fn first_receives(settlement: Settlement) -> Int {
+  split = settlement.split else return first_total(settlement.first)
+  first_total(settlement.first) * split.first.denominator + split.item.first * split.first.numerator
+}
+
+pub spec fn second_receives(settlement: Settlement) -> Int {
+  split = settlement.split else return second_total(settlement.second)
+  second_total(settlement.second) * split.second.denominator
+    + split.item.second * split.second.numerator
+}
+
+// Every item appears exactly once, and the portions of a split one add up to exactly one.
+pub spec fn hands_out(settlement: Settlement, items: [Item]) -> Bool {
+  split = settlement.split else return is_permutation(settlement.first + settlement.second, items)
+  is_permutation(settlement.first + [split.item] + settlement.second, items)
+    and split.first.numerator > 0
+    and split.second.numerator > 0
+    and split.first.denominator == split.second.denominator
+    and split.first.numerator + split.second.numerator == split.first.denominator
+}
+
+pub spec fn has_value(fraction: Fraction, numerator: Int, denominator: Int) -> Bool {
+  fraction.numerator * denominator == numerator * fraction.denominator
+}
+
+pub spec fn reports_its_points(settlement: Settlement) -> Bool {
+  has_value(settlement.first_points, first_receives(settlement), unit_of(settlement))
+    and has_value(settlement.second_points, second_receives(settlement), unit_of(settlement))
+}
+
+// What holds of every settlement that the package returns.
+pub spec fn is_sound(settlement: Settlement, items: [Item]) -> Bool {
+  hands_out(settlement, items)
+    and reports_its_points(settlement)
+    and is_efficient(
+      items,
+      first_receives(settlement),
+      second_receives(settlement),
+      unit_of(settlement),
+    )
+}
+
+// The points are in the ratio of the entitlements.
+pub spec fn matches(settlement: Settlement, entitlements: Entitlements) -> Bool {
+  first_receives(settlement) * entitlements.second
+    == second_receives(settlement) * entitlements.first
+}
+
+pub spec fn favors_first(settlement: Settlement, entitlements: Entitlements) -> Bool {
+  first_receives(settlement) * entitlements.second
+    > second_receives(settlement) * entitlements.first
+}
+
+pub spec fn favors_second(settlement: Settlement, entitlements: Entitlements) -> Bool {
+  first_receives(settlement) * entitlements.second
+    < second_receives(settlement) * entitlements.first
+}
+
+pub spec fn resolves(resolution: Resolution, items: [Item], entitlements: Entitlements) -> Bool {
+  match resolution {
+    :matched(settlement) => is_sound(settlement, items)
+      and matches(settlement, entitlements)
+      and if settlement.split is some(split) { split.item.is_divisible }
+    :unmatched(settlement) => is_sound(settlement, items)
+      and settlement.split is none
+      and ((favors_second(settlement, entitlements) and first_receives(settlement) == 100)
+        or (favors_first(settlement, entitlements) and second_receives(settlement) == 100))
+    :indivisible(choice) => are_neighbors(choice)
+      and is_sound(choice.ideal, items)
+      and matches(choice.ideal, entitlements)
+      and is_sound(choice.to_first, items)
+      and favors_first(choice.to_first, entitlements)
+      and is_sound(choice.to_second, items)
+      and favors_second(choice.to_second, entitlements)
+  }
+}
+
+// The alternatives are the ideal settlement, with its indivisible item given whole to one party.
+pub spec fn are_neighbors(choice: Alternatives) -> Bool {
+  Alternatives { item, ideal, to_first, to_second } = choice
+  not item.is_divisible
+    and ideal.split is some(split)
+    and split.item == item
+    and to_first.split is none
+    and to_first.first == ideal.first + [item]
+    and to_first.second == ideal.second
+    and to_second.split is none
+    and to_second.first == ideal.first
+    and to_second.second == [item] + ideal.second
 }

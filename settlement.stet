@@ -2,6 +2,9 @@
 import ./curve { Corner }
 import ./dispute { Item }
 import ./fraction { Fraction }
+import ./rules {
+  first_receives, hands_out, has_right_points, reports_its_points, second_receives, unit_of,
+}
 
 // `first` and `second` are the items that each party gets whole. Each party's points are by its own
 // valuations, and include its portion of the split item.
@@ -17,6 +20,11 @@ pub data Settlement {
 pub data Split { item: Item, first: Fraction, second: Fraction }
 
 pub fn at_corner(ranking: [Item], corner: Corner) -> Settlement {
+  proved require has_right_points(corner, ranking)
+  claim hands_out(result, ranking) and reports_its_points(result)
+  claim first_receives(result) == corner.first_points
+    and second_receives(result) == corner.second_points
+
   Settlement {
     first: ranking[..corner.cut],
     second: ranking[corner.cut..],
@@ -28,6 +36,15 @@ pub fn at_corner(ranking: [Item], corner: Corner) -> Settlement {
 
 // Starts at a corner, and moves `portion` of the next item to the first party.
 pub fn past_corner(ranking: [Item], corner: Corner, portion: Fraction) -> Settlement {
+  proved require has_right_points(corner, ranking), corner.cut < ranking.size
+  proved require 0 < portion.numerator < portion.denominator
+  claim hands_out(result, ranking) and reports_its_points(result)
+  claim unit_of(result) == portion.denominator
+  claim first_receives(result)
+    == corner.first_points * portion.denominator + ranking[corner.cut].first * portion.numerator
+  claim second_receives(result)
+    == corner.second_points * portion.denominator - ranking[corner.cut].second * portion.numerator
+
   item = ranking[corner.cut]
   (moved, parts) = (portion.numerator, portion.denominator)
   Settlement {

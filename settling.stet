@@ -6,7 +6,8 @@ import ./balance
 import ./curve
 import ./dispute
 import ./fraction
-import ./rules { adds_up, is_frontier, spans }
+import ./proofs/efficiency { curve_is_frontier }
+import ./rules { adds_up, is_frontier, resolves, spans }
 import ./settlement
 import ./ties
 
@@ -32,10 +33,16 @@ pub fn settle(
   items: [Item],
   entitlements: Entitlements = Entitlements { first: 1, second: 1 },
 ) -> Outcome fails WrongTotal {
-  outcome = settle_in_order(items, entitlements)
+  claim succeeds == adds_up(items)
+  claim if succeeds { resolves(result.resolution, items, entitlements) }
+  claim if succeeds {
+    spans(result.curve, items) and is_frontier(result.curve, items)
+  }
+
+  outcome = settle_in_order(items, entitlements, proof_only(items))
   if outcome.resolution is :indivisible(stuck)
       and ties.sparing_order(outcome.curve.ranking, stuck) is some(reordered) {
-    return settle_in_order(reordered, entitlements)
+    return settle_in_order(reordered, entitlements, proof_only(items))
   }
 
   outcome
@@ -46,11 +53,22 @@ pub fn trade_offs(items: [Item]) -> Curve fails WrongTotal {
   claim succeeds == adds_up(items)
   claim if succeeds { spans(result, items) and is_frontier(result, items) }
 
-  curve.curve_of(items)
+  efficient = curve.curve_of(items)
+  proof curve_is_frontier(efficient, items)
+  efficient
 }
 
-// Of items with the same ratio, those that are listed earlier go to the first party.
-fn settle_in_order(items: [Item], entitlements: Entitlements) -> Outcome fails WrongTotal {
-  efficient = trade_offs(items)
-  Outcome { resolution: balance.balance(efficient, entitlements), curve: efficient }
+// Of items with the same ratio, those that are earlier in `order` go to the first party.
+fn settle_in_order(order: [Item], entitlements: Entitlements, items: ProofOnly<[Item]>) -> Outcome
+    fails WrongTotal {
+  proved require is_permutation(order, items)
+  claim succeeds == adds_up(items)
+  claim if succeeds { resolves(result.resolution, items, entitlements) }
+  claim if succeeds {
+    spans(result.curve, items) and is_frontier(result.curve, items)
+  }
+
+  efficient = curve.curve_of(order)
+  proof curve_is_frontier(efficient, items)
+  Outcome { resolution: balance.balance(efficient, entitlements, items), curve: efficient }
 }

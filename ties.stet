@@ -7,6 +7,8 @@ import ./ranking { ranks_before }
 // Returns the same items, listed so that ranking them again spares every indivisible one. Returns
 // none if no order does.
 pub fn sparing_order(ranking: [Item], stuck: Alternatives) -> List<Item>? {
+  claim if result is some(reordered) { is_permutation(reordered, ranking) }
+
   // Amounts are in the first party's points. It needs between `least` and `most` from tied items
   // that it gets whole, and the divisible ones make up the rest.
   ideal = stuck.ideal.first_points
@@ -24,6 +26,8 @@ pub fn sparing_order(ranking: [Item], stuck: Alternatives) -> List<Item>? {
   chosen = try subset_between(amounts, least, most)
   var front = List<Item>(), middle = List<Item>(), back = List<Item>()
   for at, item in ranking {
+    invariant is_permutation(front + middle + back, ranking[..at])
+
     if chosen.has(at) {
       front.push(item)
     } else if amounts[at] == 0 {
