@@ -38,36 +38,54 @@ pub spec fn is_trade(from: Corner, to: Corner) -> Bool {
 }
 
 // Any division at all, however many items it splits. The first party gets `shares[at] / parts` of
-// each item, and the second gets the rest.
-pub spec fn is_division(items: [Item], shares: [Int], parts: Int) -> Bool {
-  shares.size == items.size and parts > 0 and every share in shares { 0 <= share <= parts }
+// each item, and the second gets the rest. As a spec type, its numbers can be of any size.
+pub spec data Division { shares: List<Int>, parts: Int }
+
+pub spec fn Division.divides(self, items: [Item]) -> Bool {
+  @shares.size == items.size and @parts > 0 and every share in @shares { 0 <= share <= @parts }
 }
 
-// What the parties get from such a division, in units of 1 / parts.
-pub spec fn first_gets(items: [Item], shares: [Int]) -> Int {
-  if items.size == 0 or shares.size == 0 { return 0 }
-  first_gets(items[1..], shares[1..]) + items[0].first * shares[0]
+pub spec fn Division.rest(self) -> Division {
+  require @shares.size > 0
+
+  Division { shares: @shares[1..], parts: @parts }
 }
 
-pub spec fn second_gets(items: [Item], shares: [Int], parts: Int) -> Int {
-  if items.size == 0 or shares.size == 0 { return 0 }
-  second_gets(items[1..], shares[1..], parts) + items[0].second * (parts - shares[0])
+// What the parties get from it, in units of 1 / parts.
+pub spec fn first_gets(items: [Item], division: Division) -> Int {
+  decreases items.size
+
+  if items.size == 0 or division.shares.size == 0 { return 0 }
+  first_gets(items[1..], division.rest()) + items[0].first * division.shares[0]
+}
+
+pub spec fn second_gets(items: [Item], division: Division) -> Int {
+  decreases items.size
+
+  if items.size == 0 or division.shares.size == 0 { return 0 }
+  second_gets(items[1..], division.rest()) + items[0].second * (division.parts - division.shares[0])
 }
 
 // Compared with `first / unit` and `second / unit` points, no division helps one party without
 // hurting the other.
 pub spec fn is_efficient(items: [Item], first: Int, second: Int, unit: Int) -> Bool {
   opaque
-  every shares: [Int] {
-    every parts: Int {
-      if is_division(items, shares, parts) {
-        not is_improvement(
-          first_gets(items, shares) * unit - first * parts,
-          second_gets(items, shares, parts) * unit - second * parts,
-        )
-      }
-    }
+  every other: Division {
+    if other.divides(items) { not improves_on(other, items, first, second, unit) }
   }
+}
+
+pub spec fn improves_on(
+  other: Division,
+  items: [Item],
+  first: Int,
+  second: Int,
+  unit: Int,
+) -> Bool {
+  is_improvement(
+    first_gets(items, other) * unit - first * other.parts,
+    second_gets(items, other) * unit - second * other.parts,
+  )
 }
 
 pub spec fn is_improvement(first_gain: Int, second_gain: Int) -> Bool {
@@ -86,12 +104,10 @@ pub spec fn has_nothing_beyond(items: [Item], from: Corner, to: Corner) -> Bool 
   opaque
   gain = to.first_points - from.first_points
   loss = from.second_points - to.second_points
-  every shares: [Int] {
-    every parts: Int {
-      if is_division(items, shares, parts) {
-        loss * first_gets(items, shares) + gain * second_gets(items, shares, parts)
-          <= (loss * from.first_points + gain * from.second_points) * parts
-      }
+  every other: Division {
+    if other.divides(items) {
+      loss * first_gets(items, other) + gain * second_gets(items, other)
+        <= (loss * from.first_points + gain * from.second_points) * other.parts
     }
   }
 }

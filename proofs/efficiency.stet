@@ -8,8 +8,8 @@ import ../curve { Corner, Curve, moves_one_item }
 import ../dispute { Item }
 import ../ranking { is_ranked }
 import ../rules {
-  adds_up, first_gets, first_total, has_nothing_beyond, has_right_points, is_division, is_efficient,
-  is_frontier, is_improvement, is_trade, second_gets, second_total, spans,
+  Division, adds_up, first_gets, first_total, has_nothing_beyond, has_right_points, improves_on,
+  is_efficient, is_frontier, is_improvement, is_trade, second_gets, second_total, spans,
 }
 
 // The highest total, with weights p for the first party and q for the second.
@@ -17,16 +17,16 @@ pub spec fn highest(items: [Item], p: Int, q: Int) -> Int {
   items.sum(item => max(p * item.first, q * item.second))
 }
 
-proof fn none_is_higher(items: [Item], shares: [Int], parts: Int, p: Int, q: Int) {
-  require is_division(items, shares, parts)
+proof fn none_is_higher(items: [Item], other: Division, p: Int, q: Int) {
+  require other.divides(items)
   decreases items.size
-  claim p * first_gets(items, shares) + q * second_gets(items, shares, parts)
-    <= highest(items, p, q) * parts
+  claim p * first_gets(items, other) + q * second_gets(items, other)
+    <= highest(items, p, q) * other.parts
 
   if items.size > 0 {
-    none_is_higher(items[1..], shares[1..], parts, p, q)
+    none_is_higher(items[1..], other.rest(), p, q)
     (a, b) = (p * items[0].first, q * items[0].second)
-    mix_is_at_most_larger(a, b, shares[0], parts)
+    mix_is_at_most_larger(a, b, other.shares[0], other.parts)
     prove highest(items, p, q) == highest(items[1..], p, q) + max(a, b)
   }
 }
@@ -67,21 +67,14 @@ pub proof fn highest_is_efficient(
   require p > 0, q > 0, unit > 0, p * first + q * second == highest(items, p, q) * unit
   claim is_efficient(items, first, second, unit)
 
-  prove every shares: [Int] {
-    every parts: Int {
-      if is_division(items, shares, parts) {
-        not is_improvement(
-          first_gets(items, shares) * unit - first * parts,
-          second_gets(items, shares, parts) * unit - second * parts,
-        )
-      }
-    }
+  prove every other: Division {
+    if other.divides(items) { not improves_on(other, items, first, second, unit) }
   } by {
-    none_is_higher(items, shares, parts, p, q)
+    none_is_higher(items, other, p, q)
     gains_raise_total(
-      first_gets(items, shares),
-      second_gets(items, shares, parts),
-      parts,
+      first_gets(items, other),
+      second_gets(items, other),
+      other.parts,
       first,
       second,
       unit,
@@ -123,15 +116,13 @@ proof fn trade_is_on_frontier(items: [Item], ranking: [Item], from: Corner, to: 
   corner_is_highest(items, ranking, from, p, q)
   highest_is_efficient(items, from.first_points, from.second_points, 1, p, q)
   highest_is_efficient(items, to.first_points, to.second_points, 1, p, q)
-  prove every shares: [Int] {
-    every parts: Int {
-      if is_division(items, shares, parts) {
-        p * first_gets(items, shares) + q * second_gets(items, shares, parts)
-          <= (p * from.first_points + q * from.second_points) * parts
-      }
+  prove every other: Division {
+    if other.divides(items) {
+      p * first_gets(items, other) + q * second_gets(items, other)
+        <= (p * from.first_points + q * from.second_points) * other.parts
     }
   } by {
-    none_is_higher(items, shares, parts, p, q)
+    none_is_higher(items, other, p, q)
   }
 }
 
@@ -141,16 +132,14 @@ proof fn full_marks_are_efficient(items: [Item]) {
   claim is_efficient(items, 100, 100, 1)
 
   prove highest(items, 1, 0) == 100 and highest(items, 0, 1) == 100
-  prove every shares: [Int] {
-    every parts: Int {
-      if is_division(items, shares, parts) {
-        first_gets(items, shares) <= 100 * parts
-          and second_gets(items, shares, parts) <= 100 * parts
-      }
+  prove every other: Division {
+    if other.divides(items) {
+      first_gets(items, other) <= 100 * other.parts
+        and second_gets(items, other) <= 100 * other.parts
     }
   } by {
-    none_is_higher(items, shares, parts, 1, 0)
-    none_is_higher(items, shares, parts, 0, 1)
+    none_is_higher(items, other, 1, 0)
+    none_is_higher(items, other, 0, 1)
   }
 }
 

@@ -1,0 +1,132 @@
+// What the claims on `settle` mean for the two parties. This file is only here for its proofs.
+import ./dispute { Entitlements, Item }
+import ./rules {
+  Division, adds_up, first_gets, first_receives, first_total, improves_on, is_efficient,
+  is_improvement, matches, resolves, second_gets, second_receives, second_total, unit_of,
+}
+import ./settlement { Settlement }
+import ./settling { Resolution, settle }
+
+// The settlement that's reached, or that would be if its item could be divided.
+spec fn ideal(resolution: Resolution) -> Settlement {
+  match resolution {
+    :matched(settlement) | :unmatched(settlement) => settlement
+    :indivisible(choice) => choice.ideal
+  }
+}
+
+// Nobody does worse than by taking their entitlement's share of every item.
+spec fn gives_fair_shares(settlement: Settlement, due: Entitlements) -> Bool {
+  first_receives(settlement) * (due.first + due.second) >= 100 * due.first * unit_of(settlement)
+    and second_receives(settlement) * (due.first + due.second)
+      >= 100 * due.second * unit_of(settlement)
+}
+
+pub proof fn nobody_is_shortchanged(items: [Item], due: Entitlements) {
+  require adds_up(items)
+  claim gives_fair_shares(ideal(settle(items, due).resolution), due)
+
+  resolution_is_fair(settle(items, due).resolution, items, due)
+}
+
+pub proof fn equals_get_the_same_and_at_least_half(items: [Item], due: Entitlements) {
+  require adds_up(items), due.first == due.second
+  claim settle(items, due).resolution is not :unmatched(_)
+  claim is_even(ideal(settle(items, due).resolution))
+
+  resolution_is_even(settle(items, due).resolution, items, due)
+}
+
+spec fn is_even(settlement: Settlement) -> Bool {
+  first_receives(settlement) == second_receives(settlement)
+    and first_receives(settlement) >= 50 * unit_of(settlement)
+}
+
+proof fn resolution_is_even(resolution: Resolution, items: [Item], due: Entitlements) {
+  require adds_up(items), resolves(resolution, items, due), due.first == due.second
+  claim resolution is not :unmatched(_) and is_even(ideal(resolution))
+
+  settlement = ideal(resolution)
+  resolution_is_fair(resolution, items, due)
+  scaling_keeps_order(first_receives(settlement), second_receives(settlement), due.first)
+  scaling_keeps_order(first_receives(settlement), 50 * unit_of(settlement), due.first)
+  if settlement.split is none {
+    nobody_gets_more_than_everything(settlement.first, settlement.second, items)
+  }
+}
+
+proof fn nobody_gets_more_than_everything(first: [Item], second: [Item], items: [Item]) {
+  require is_permutation(first + second, items)
+  claim first_total(first) <= first_total(items) and second_total(second) <= second_total(items)
+}
+
+proof fn resolution_is_fair(resolution: Resolution, items: [Item], due: Entitlements) {
+  require adds_up(items), resolves(resolution, items, due)
+  claim gives_fair_shares(ideal(resolution), due)
+
+  if resolution is not :unmatched(_) { efficient_match_is_fair(ideal(resolution), items, due) }
+}
+
+// If either party had less than its share then both would, and sharing every item would beat that.
+proof fn efficient_match_is_fair(settlement: Settlement, items: [Item], due: Entitlements) {
+  require adds_up(items), matches(settlement, due)
+  require is_efficient(
+    items,
+    first_receives(settlement),
+    second_receives(settlement),
+    unit_of(settlement),
+  )
+  claim gives_fair_shares(settlement, due)
+
+  (first, second) = (first_receives(settlement), second_receives(settlement))
+  unit = unit_of(settlement)
+  sharing_is_no_better(items, first, second, unit, due.first, due.first + due.second)
+  both_or_neither(first, second, unit, due)
+}
+
+proof fn both_or_neither(first: Int, second: Int, unit: Int, due: Entitlements) {
+  require first * due.second == second * due.first
+  claim (first * (due.first + due.second) < 100 * due.first * unit) == (first + second < 100 * unit)
+  claim (second * (due.first + due.second) < 100 * due.second * unit)
+    == (first + second < 100 * unit)
+
+  scaling_keeps_order(first + second, 100 * unit, due.first)
+  scaling_keeps_order(first + second, 100 * unit, due.second)
+}
+
+proof fn sharing_is_no_better(
+  items: [Item],
+  first: Int,
+  second: Int,
+  unit: Int,
+  share: Int,
+  parts: Int,
+) {
+  require adds_up(items), is_efficient(items, first, second, unit), 0 < share < parts
+  claim not is_improvement(
+    100 * share * unit - first * parts,
+    100 * (parts - share) * unit - second * parts,
+  )
+
+  sharing = Division { shares: repeated(share, items.size), parts }
+  sharing_everything(items, sharing, share)
+  prove sharing.divides(items)
+  prove not improves_on(sharing, items, first, second, unit)
+  multiply_both_sides(first_gets(items, sharing), 100 * share, unit)
+  multiply_both_sides(second_gets(items, sharing), 100 * (parts - share), unit)
+}
+
+proof fn sharing_everything(items: [Item], sharing: Division, share: Int) {
+  require sharing.shares.size == items.size, every other in sharing.shares { other == share }
+  decreases items.size
+  claim first_gets(items, sharing) == first_total(items) * share
+  claim second_gets(items, sharing) == second_total(items) * (sharing.parts - share)
+
+  if items.size > 0 { sharing_everything(items[1..], sharing.rest(), share) }
+}
+
+spec fn repeated(share: Int, count: Int) -> [Int] {
+  claim result.size == max(count, 0) and every other in result { other == share }
+
+  if count <= 0 { [] } else { repeated(share, count - 1) + [share] }
+}
