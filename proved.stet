@@ -1,5 +1,6 @@
 // What the claims on `settle` mean for the two parties. This file is only here for its proofs.
 import ./dispute { Entitlements, Item }
+import ./proofs/bounds { nobody_gets_more_than_everything }
 import ./rules {
   Division, adds_up, first_gets, first_receives, first_total, improves_on, is_efficient,
   is_improvement, matches, resolves, second_gets, second_receives, second_total, unit_of,
@@ -53,11 +54,6 @@ proof fn resolution_is_even(resolution: Resolution, items: [Item], due: Entitlem
   if settlement.split is none {
     nobody_gets_more_than_everything(settlement.first, settlement.second, items)
   }
-}
-
-proof fn nobody_gets_more_than_everything(first: [Item], second: [Item], items: [Item]) {
-  require is_permutation(first + second, items)
-  claim first_total(first) <= first_total(items) and second_total(second) <= second_total(items)
 }
 
 proof fn resolution_is_fair(resolution: Resolution, items: [Item], due: Entitlements) {

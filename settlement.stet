@@ -1,6 +1,6 @@
 // Who gets what.
 import ./curve { Corner }
-import ./dispute { Item }
+import ./dispute { Item, total_points }
 import ./fraction { Fraction }
 import ./rules {
   first_receives, hands_out, has_right_points, reports_its_points, second_receives, unit_of,
@@ -37,7 +37,7 @@ pub fn at_corner(ranking: [Item], corner: Corner) -> Settlement {
 // Starts at a corner, and moves `portion` of the next item to the first party.
 pub fn past_corner(ranking: [Item], corner: Corner, portion: Fraction) -> Settlement {
   proved require has_right_points(corner, ranking), corner.cut < ranking.size
-  proved require 0 < portion.numerator < portion.denominator
+  proved require 0 < portion.numerator < portion.denominator <= 2 * total_points * Int.max_value()
   claim hands_out(result, ranking) and reports_its_points(result)
   claim unit_of(result) == portion.denominator
   claim first_receives(result)
@@ -47,6 +47,8 @@ pub fn past_corner(ranking: [Item], corner: Corner, portion: Fraction) -> Settle
 
   item = ranking[corner.cut]
   (moved, parts) = (portion.numerator, portion.denominator)
+  prove item.second <= corner.second_points
+  proof product_grows(item.second, moved, corner.second_points, parts)
   Settlement {
     first: ranking[..corner.cut],
     second: ranking[corner.cut + 1..],

@@ -2,10 +2,13 @@
 
 pub module
 
+must not panic
+
 import ./balance
 import ./curve
 import ./dispute
 import ./fraction
+import ./proofs/bounds { points_are_within_total }
 import ./proofs/efficiency { curve_is_frontier }
 import ./rules { adds_up, is_frontier, resolves, spans }
 import ./settlement
@@ -33,6 +36,7 @@ pub fn settle(
   items: [Item],
   entitlements: Entitlements = Entitlements { first: 1, second: 1 },
 ) -> Outcome fails WrongTotal {
+  claim terminates
   claim succeeds == adds_up(items)
   claim if succeeds { resolves(result.resolution, items, entitlements) }
   claim if succeeds {
@@ -40,6 +44,8 @@ pub fn settle(
   }
 
   outcome = settle_in_order(items, entitlements, proof_only(items))
+  proof if outcome.resolution is :indivisible(stuck) { points_are_within_total(stuck.ideal, items) }
+
   if outcome.resolution is :indivisible(stuck)
       and ties.sparing_order(outcome.curve.ranking, stuck) is some(reordered) {
     return settle_in_order(reordered, entitlements, proof_only(items))
@@ -50,6 +56,7 @@ pub fn settle(
 
 // Returns every efficient way to divide the items. Each party's points must add up to a hundred.
 pub fn trade_offs(items: [Item]) -> Curve fails WrongTotal {
+  claim terminates
   claim succeeds == adds_up(items)
   claim if succeeds { spans(result, items) and is_frontier(result, items) }
 

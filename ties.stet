@@ -1,12 +1,14 @@
 // Items with the same ratio can cross in any order without changing anybody's points. This looks
 // for an order that doesn't stop in the middle of an item that can't be divided.
 import ./balance { Alternatives }
-import ./dispute { Item }
+import ./dispute { Item, Points, total_points }
+import ./proofs/bounds { is_within_total }
 import ./ranking { ranks_before }
 
 // Returns the same items, listed so that ranking them again spares every indivisible one. Returns
 // none if no order does.
 pub fn sparing_order(ranking: [Item], stuck: Alternatives) -> List<Item>? {
+  proved require is_within_total(stuck.ideal.first_points)
   claim if result is some(reordered) { is_permutation(reordered, ranking) }
 
   // Amounts are in the first party's points. It needs between `least` and `most` from tied items
@@ -19,8 +21,8 @@ pub fn sparing_order(ranking: [Item], stuck: Alternatives) -> List<Item>? {
   rounded_up = if ideal.denominator == 1 { rounded_down } else { rounded_down + 1 }
   (least, most) = (rounded_up - secured - adjustable, rounded_down - secured)
 
-  amounts = ranking.map(item => {
-    if is_tied(item, stuck.item) and not item.is_divisible { Int(item.first) } else { 0 }
+  amounts: List<Points> = ranking.map(item => {
+    if is_tied(item, stuck.item) and not item.is_divisible { item.first } else { 0 }
   })
 
   chosen = try subset_between(amounts, least, most)
@@ -44,12 +46,15 @@ fn is_tied(a: Item, b: Item) -> Bool { not ranks_before(a, b) and not ranks_befo
 
 // Returns the positions of some amounts whose sum is in the range. It keeps one subset for each
 // sum, and there are only a hundred points to add up.
-fn subset_between(amounts: [Int], least: Int, most: Int) -> List<Int>? {
-  var subsets = Map<Int, List<Int>>.of_pairs([(0, [])])
+fn subset_between(amounts: [Points], least: Int, most: Int) -> List<Int>? {
+  require most <= total_points
+
+  var subsets = Map<Points, List<Int>>.of_pairs([(0, [])])
   for at, amount in amounts {
     if amount == 0 { continue }
     for entry in subsets.entry_list() {
-      _ = subsets.get_or_insert(entry.key + amount, entry.value + [at])
+      sum = entry.key + amount
+      if sum <= most { _ = subsets.get_or_insert(sum, entry.value + [at]) }
     }
   }
 

@@ -1,0 +1,40 @@
+// Why nobody gets more than a hundred points.
+import ../dispute { Item, total_points }
+import ../fraction { Fraction }
+import ../rules {
+  adds_up, first_receives, first_total, hands_out, reports_its_points, second_total, unit_of,
+}
+import ../settlement { Settlement }
+
+pub spec fn is_within_total(points: Fraction) -> Bool {
+  points.numerator <= total_points * points.denominator
+}
+
+pub proof fn points_are_within_total(settlement: Settlement, items: [Item]) {
+  require adds_up(items), hands_out(settlement, items), reports_its_points(settlement)
+  claim is_within_total(settlement.first_points)
+
+  if settlement.split is some(split) {
+    nobody_gets_more_than_everything(settlement.first + [split.item], settlement.second, items)
+    prove first_total(settlement.first) + split.item.first <= 100
+    mul_monotonic(split.first.numerator, split.first.denominator, split.item.first)
+    mul_monotonic(first_total(settlement.first) + split.item.first, 100, split.first.denominator)
+  }
+
+  prove first_receives(settlement) <= 100 * unit_of(settlement)
+  mul_monotonic(
+    first_receives(settlement),
+    100 * unit_of(settlement),
+    settlement.first_points.denominator,
+  )
+  scaling_keeps_order(
+    settlement.first_points.numerator,
+    100 * settlement.first_points.denominator,
+    unit_of(settlement),
+  )
+}
+
+pub proof fn nobody_gets_more_than_everything(first: [Item], second: [Item], items: [Item]) {
+  require is_permutation(first + second, items)
+  claim first_total(first) <= first_total(items) and second_total(second) <= second_total(items)
+}
