@@ -29,10 +29,10 @@ pub fn whole(number: Int) -> Fraction {
 }
 
 // What's left of one whole.
-pub fn Fraction.complement(self) -> Fraction {
-  require @numerator <= @denominator
+pub fn complement(portion: Fraction) -> Fraction {
+  require portion.numerator <= portion.denominator
 
-  Fraction { numerator: @denominator - @numerator, denominator: @denominator }
+  Fraction { ..portion, numerator: portion.denominator - portion.numerator }
 }
 
 // An approximation, for display.

@@ -1,7 +1,7 @@
 expect "{reduced(150, 225)}" == "2/3"
 expect "{reduced(120, 2)}" == "60"
 expect reduced(0, 7) == whole(0)
-expect reduced(3, 8).complement() == reduced(5, 8)
+expect complement(reduced(3, 8)) == reduced(5, 8)
 expect reduced(3, 8).to_float() == 0.375
 expect reduced(i128.max_value(), i128.max_value()) == whole(1)
 

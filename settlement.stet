@@ -52,7 +52,7 @@ pub fn past_corner(ranking: [Item], corner: Corner, portion: Fraction) -> Settle
   Settlement {
     first: ranking[..corner.cut],
     second: ranking[corner.cut + 1..],
-    split: Split { item, first: portion, second: portion.complement() },
+    split: Split { item, first: portion, second: fraction.complement(portion) },
     first_points: fraction.reduced(corner.first_points * parts + item.first * moved, parts),
     second_points: fraction.reduced(corner.second_points * parts - item.second * moved, parts),
   }
