@@ -1,0 +1,59 @@
+// Ada and Ben are winding up their pottery. Ada is the first party, and Ben is the second.
+import settling { Curve, Entitlements, Fraction, Item, Settlement, settle }
+
+const items: List<Item> = [
+  Item { name: "brand", first: 35, second: 10, is_divisible: false },
+  Item { name: "kiln", first: 30, second: 30, is_divisible: false },
+  Item { name: "stock", first: 20, second: 25 },
+  Item { name: "van", first: 15, second: 35, is_divisible: false },
+]
+
+fn main() {
+  print_curve(settling.trade_offs(items))
+  print_resolution(Entitlements { first: 1, second: 1 })
+  print_resolution(Entitlements { first: 3, second: 2 })
+}
+
+fn print_curve(curve: Curve) {
+  Console.print("Efficient trade-offs:")
+  for corner in curve.corners {
+    taken = listed(curve.ranking[..corner.cut].map(item => item.name))
+    Console.print("  Ada {corner.first_points}, Ben {corner.second_points}, if Ada takes {taken}")
+  }
+}
+
+fn print_resolution(entitlements: Entitlements) {
+  Console.print("\nWith entitlements of {entitlements.first} to {entitlements.second}:")
+  match settle(items, entitlements).resolution {
+    :matched(settlement) => print_settlement(settlement)
+    :unmatched(settlement) => {
+      Console.print("One partner has all they want, so this is as close as it gets.")
+      print_settlement(settlement)
+    }
+    :indivisible(choice) => {
+      Console.print("The {choice.item.name} can't be divided. Either")
+      print_settlement(choice.to_first)
+      Console.print("or")
+      print_settlement(choice.to_second)
+    }
+  }
+}
+
+fn print_settlement(settlement: Settlement) {
+  var ada = settlement.first.map(item => item.name), ben = settlement.second.map(item => item.name)
+  if settlement.split is some(split) {
+    ada.push("{split.first} of the {split.item.name}")
+    ben.push("{split.second} of the {split.item.name}")
+  }
+
+  print_share("Ada", ada, settlement.first_points)
+  print_share("Ben", ben, settlement.second_points)
+}
+
+fn print_share(partner: Str, names: [Text], points: Fraction) {
+  Console.print("  {partner} gets {points.to_float().to_fixed(1)} points: {listed(names)}")
+}
+
+fn listed(names: [Text]) -> Text {
+  if names.is_empty() { "nothing" } else { names.join(", ") }
+}
