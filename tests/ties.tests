@@ -68,3 +68,32 @@ test "the parties only have to choose if nothing else reaches the ideal" (
     expect not is_reachable(items, a.numerator * b.denominator, b.numerator * a.denominator, parts)
   }
 }
+
+test "the curve is in the same order as the settlement" (drafts: Drafts) {
+  outcome = settle(dispute_of(drafts.map(draft => Draft { ..draft, second: draft.first })))
+  settlement = match outcome.resolution {
+    :matched(found) | :unmatched(found) => found
+    :indivisible(choice) => choice.ideal
+  }
+
+  ranking = outcome.curve.ranking
+  expect settlement.first == ranking.first_items(settlement.first.size)
+  expect settlement.second == ranking.last_items(settlement.second.size)
+}
+
+test "the most items that can be contested, among many that nobody wants" {
+  var items = List.filled_by(100, at => indivisible("lot {at}", 1, 1))
+  items.append(List.filled(10_000, item("junk", 0, 0)))
+  outcome = settle(items, Entitlements { first: 2, second: 1 })
+  expect outcome.curve.corners.size == 101
+  :indivisible(choice) = outcome.resolution else panic("a lot was divided")
+  expect choice.item.name == "lot 66"
+  expect "{choice.to_first.first_points} {choice.to_second.first_points}" == "67 66"
+
+  items[0].is_divisible = true
+  :matched(settlement) = settle(items, Entitlements { first: 2, second: 1 }).resolution
+    else panic("the divisible lot wasn't used")
+
+  expect settlement.split is some(split) and split.item.name == "lot 0"
+  expect "{settlement.first_points} {settlement.second_points}" == "200/3 100/3"
+}
