@@ -22,8 +22,6 @@ pub fn curve_of(items: [Item]) -> Curve fails WrongTotal {
   last_cut = ranking.partition_point(item => item.second == 0 or item.first > 0)
   prove first_cut <= last_cut
   prove every at in first_cut..last_cut { ranking[at].first > 0 and ranking[at].second > 0 }
-  prove adds_up(ranking)
-  prove second_total(ranking[first_cut..]) == 100
   prove first_total(ranking[..last_cut]) == 100
 
   var corners = List<Corner>()

@@ -65,9 +65,5 @@ proof fn euclid_divides(a: Int, b: Int) {
   decreases b
   claim euclid(a, b) > 0 and a % euclid(a, b) == 0 and b % euclid(a, b) == 0
 
-  if b > 0 {
-    euclid_divides(b, a % b)
-    divisor = euclid(a, b)
-    prove a == (a / b * (b / divisor) + a % b / divisor) * divisor
-  }
+  if b > 0 { euclid_divides(b, a % b) }
 }

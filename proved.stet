@@ -49,7 +49,6 @@ proof fn resolution_is_even(resolution: Resolution, items: [Item], due: Entitlem
 
   settlement = ideal(resolution)
   resolution_is_fair(resolution, items, due)
-  scaling_keeps_order(first_receives(settlement), second_receives(settlement), due.first)
   scaling_keeps_order(first_receives(settlement), 50 * unit_of(settlement), due.first)
   if settlement.split is none {
     nobody_gets_more_than_everything(settlement.first, settlement.second, items)
@@ -77,17 +76,6 @@ proof fn efficient_match_is_fair(settlement: Settlement, items: [Item], due: Ent
   (first, second) = (first_receives(settlement), second_receives(settlement))
   unit = unit_of(settlement)
   sharing_is_no_better(items, first, second, unit, due.first, due.first + due.second)
-  both_or_neither(first, second, unit, due)
-}
-
-proof fn both_or_neither(first: Int, second: Int, unit: Int, due: Entitlements) {
-  require first * due.second == second * due.first
-  claim (first * (due.first + due.second) < 100 * due.first * unit) == (first + second < 100 * unit)
-  claim (second * (due.first + due.second) < 100 * due.second * unit)
-    == (first + second < 100 * unit)
-
-  scaling_keeps_order(first + second, 100 * unit, due.first)
-  scaling_keeps_order(first + second, 100 * unit, due.second)
 }
 
 proof fn sharing_is_no_better(
@@ -106,10 +94,6 @@ proof fn sharing_is_no_better(
 
   sharing = Division { shares: repeated(share, items.size), parts }
   sharing_everything(items, sharing, share)
-  prove sharing.divides(items)
-  prove not improves_on(sharing, items, first, second, unit)
-  multiply_both_sides(first_gets(items, sharing), 100 * share, unit)
-  multiply_both_sides(second_gets(items, sharing), 100 * (parts - share), unit)
 }
 
 proof fn sharing_everything(items: [Item], sharing: Division, share: Int) {

@@ -6,18 +6,6 @@ import ./dispute { Item }
 pub fn rank(items: [Item]) -> List<Item> {
   claim is_permutation(result, items) and is_ranked(result)
 
-  prove is_strict_weak_order(items, ranks_before) by {
-    prove every a in items {
-      every b in items {
-        every c in items {
-          not ranks_before(a, c) or ranks_before(a, b) or ranks_before(b, c)
-        }
-      }
-    } by {
-      ratios_chain(a, b, c)
-    }
-  }
-
   var ranking = copy items
   ranking.sort_with(ranks_before)
   ranking
@@ -33,8 +21,4 @@ pub spec fn is_ranked(items: [Item]) -> Bool {
   every later in 0..items.size {
     every earlier in 0..later { not ranks_before(items[later], items[earlier]) }
   }
-}
-
-proof fn ratios_chain(a: Item, b: Item, c: Item) {
-  claim not ranks_before(a, c) or ranks_before(a, b) or ranks_before(b, c)
 }

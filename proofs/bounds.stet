@@ -17,20 +17,12 @@ pub proof fn points_are_within_total(settlement: Settlement, items: [Item]) {
   if settlement.split is some(split) {
     nobody_gets_more_than_everything(settlement.first + [split.item], settlement.second, items)
     prove first_total(settlement.first) + split.item.first <= 100
-    mul_monotonic(split.first.numerator, split.first.denominator, split.item.first)
-    mul_monotonic(first_total(settlement.first) + split.item.first, 100, split.first.denominator)
   }
 
-  prove first_receives(settlement) <= 100 * unit_of(settlement)
   mul_monotonic(
     first_receives(settlement),
     100 * unit_of(settlement),
     settlement.first_points.denominator,
-  )
-  scaling_keeps_order(
-    settlement.first_points.numerator,
-    100 * settlement.first_points.denominator,
-    unit_of(settlement),
   )
 }
 

@@ -34,13 +34,7 @@ pub proof fn split_is_efficient(
   )
 
   (p, q) = (from.second_points - to.second_points, to.first_points - from.first_points)
-  moves_one_item(ranking, from, to)
   corner_is_highest(items, ranking, from, p, q)
-  multiply_both_sides(
-    p * from.first_points + q * from.second_points,
-    highest(items, p, q),
-    portion.denominator,
-  )
   (first, second) = (first_between(from, to, portion), second_between(from, to, portion))
   highest_is_efficient(items, first, second, portion.denominator, p, q)
 }

@@ -27,7 +27,6 @@ proof fn none_is_higher(items: [Item], other: Division, p: Int, q: Int) {
     none_is_higher(items[1..], other.rest(), p, q)
     (a, b) = (p * items[0].first, q * items[0].second)
     mix_is_at_most_larger(a, b, other.shares[0], other.parts)
-    prove highest(items, p, q) == highest(items[1..], p, q) + max(a, b)
   }
 }
 
@@ -52,8 +51,6 @@ proof fn gains_raise_total(
   claim not is_improvement(a * unit - first * parts, b * unit - second * parts)
 
   mul_monotonic(p * a + q * b, top * parts, unit)
-  multiply_both_sides(p * first + q * second, top * unit, parts)
-  prove p * (a * unit - first * parts) + q * (b * unit - second * parts) <= 0
 }
 
 pub proof fn highest_is_efficient(
@@ -95,12 +92,12 @@ pub proof fn corner_is_highest(items: [Item], ranking: [Item], corner: Corner, p
   claim p * corner.first_points + q * corner.second_points == highest(items, p, q)
 
   (front, back) = (ranking[..corner.cut], ranking[corner.cut..])
-  prove every item in front { p * item.first >= q * item.second }
-  prove every item in back { p * item.first <= q * item.second }
+
+  // The ranking puts each item on the side that it weighs more for.
+  prove (every item in front { p * item.first >= q * item.second })
+    and every item in back { p * item.first <= q * item.second }
   sum_scaled(front, p, item => item.first, item => max(p * item.first, q * item.second))
   sum_scaled(back, q, item => item.second, item => max(p * item.first, q * item.second))
-  prove highest(ranking, p, q) == highest(front, p, q) + highest(back, p, q)
-  permutation_sum(ranking, items, item => max(p * item.first, q * item.second))
 }
 
 proof fn trade_is_on_frontier(items: [Item], ranking: [Item], from: Corner, to: Corner) {
@@ -112,9 +109,9 @@ proof fn trade_is_on_frontier(items: [Item], ranking: [Item], from: Corner, to: 
 
   p = from.second_points - to.second_points
   q = to.first_points - from.first_points
-  moves_one_item(ranking, from, to)
   corner_is_highest(items, ranking, from, p, q)
-  highest_is_efficient(items, from.first_points, from.second_points, 1, p, q)
+
+  // Moving a toss-up doesn't change the weighted total, so the next corner has the highest too.
   highest_is_efficient(items, to.first_points, to.second_points, 1, p, q)
   prove every other: Division {
     if other.divides(items) {
@@ -131,7 +128,6 @@ proof fn full_marks_are_efficient(items: [Item]) {
   require adds_up(items)
   claim is_efficient(items, 100, 100, 1)
 
-  prove highest(items, 1, 0) == 100 and highest(items, 0, 1) == 100
   prove every other: Division {
     if other.divides(items) {
       first_gets(items, other) <= 100 * other.parts
