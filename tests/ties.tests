@@ -1,8 +1,9 @@
 import settling { Entitlements, Item, settle }
 import ./disputes { Draft, Drafts, dispute_of, indivisible, item, summary }
 
-fn matched(items: [Item]) -> Text? {
-  if settle(items).resolution is :matched(settlement) { summary(settlement) } else { none }
+fn matched(items: [Item], first: Int = 1, second: Int = 1) -> Text? {
+  resolution = settle(items, Entitlements { first, second }).resolution
+  if resolution is :matched(settlement) { summary(settlement) } else { none }
 }
 
 test "of tied items, those listed earlier go to the first party" {
@@ -25,6 +26,23 @@ test "an item that isn't tied is never split instead, since that would cost both
     == "van + 9/20 cash = 101/2 | kiln + 11/20 cash = 101/2"
 
   expect matched([item("sign", 30, 10), indivisible("van", 50, 40), item("kiln", 20, 50)]) is none
+}
+
+test "items that tie at a ratio other than 1 to 1 are reordered too" {
+  expect matched([item("sign", 20, 10), indivisible("van", 40, 45), item("stock", 40, 45)])
+    == "sign + 14/17 stock = 900/17 | van + 3/17 stock = 900/17"
+
+  expect matched([item("stock", 30, 10), indivisible("van", 30, 10), item("kiln", 40, 80)], 2, 3)
+    == "van + 9/11 stock = 600/11 | kiln + 2/11 stock = 900/11"
+
+  whole = [indivisible("van", 40, 60), indivisible("kiln", 20, 30), indivisible("sign", 40, 10)]
+  expect matched(whole) == "sign + kiln = 60 | van = 60"
+}
+
+test "a tied item that's a fraction of a point too large is passed over" {
+  lots = [34, 30, 26].map(points => indivisible("lot {points}", points, points))
+  expect matched(lots + [item("cash", 10, 10)], 1, 2)
+    == "lot 30 + 1/3 cash = 100/3 | lot 34 + lot 26 + 2/3 cash = 200/3"
 }
 
 // Whether some division that splits at most one item, a divisible one, gives exactly these points.
@@ -52,6 +70,13 @@ fn is_reachable(items: [Item], first: i128, second: i128, parts: i128) -> Bool {
   false
 }
 
+fn asks_needlessly(items: [Item], entitlements: Entitlements) -> Bool {
+  :indivisible(choice) = settle(items, entitlements).resolution else return false
+  (a, b) = (choice.ideal.first_points, choice.ideal.second_points)
+  parts = a.denominator * b.denominator
+  is_reachable(items, a.numerator * b.denominator, b.numerator * a.denominator, parts)
+}
+
 type Due = Int where 1 <= it <= 4
 
 // Parties who agree on every item make the most ties.
@@ -62,10 +87,34 @@ test "the parties only have to choose if nothing else reaches the ideal" (
 ) {
   agreed = drafts.map(draft => Draft { ..draft, second: draft.first })
   items = dispute_of(each(copy drafts, agreed))
-  if settle(items, Entitlements { first, second }).resolution is :indivisible(choice) {
-    (a, b) = (choice.ideal.first_points, choice.ideal.second_points)
-    parts = a.denominator * b.denominator
-    expect not is_reachable(items, a.numerator * b.denominator, b.numerator * a.denominator, parts)
+  expect not asks_needlessly(items, Entitlements { first, second })
+}
+
+// Lots that tie, between a sign that ranks before them and a kiln that ranks after.
+// Each bit of `divisible` is for one lot.
+fn tied_lots(ratio: (Int, Int), sizes: [Int], divisible: Int) -> List<Item> {
+  lots = List.filled_by(sizes.size, at => Item {
+    name: "lot {at}",
+    first: ratio.0 * sizes[at],
+    second: ratio.1 * sizes[at],
+    is_divisible: (divisible >> at) & 1 == 1,
+  })
+
+  (first, second) = (ratio.0 * sizes.sum(), ratio.1 * sizes.sum())
+  [item("kiln", 5, 97 - second)] + lots + [item("sign", 95 - first, 3)]
+}
+
+// Generated disputes seldom tie at any ratio but 1 to 1, so these are all tried on every run.
+test "the parties only have to choose if they must, at whatever ratio the items tie" {
+  for ratio in [(1, 1), (2, 1), (1, 2), (3, 2), (2, 3)] {
+    for sizes in [[8, 8, 8], [12, 8, 4], [1, 14, 10], [15, 9, 1], [5, 15, 5]] {
+      for divisible in 0..8 {
+        items = tied_lots(ratio, sizes, divisible)
+        for (first, second) in [(1, 1), (2, 1), (1, 2), (3, 2), (2, 3), (4, 3), (3, 4)] {
+          expect not asks_needlessly(items, Entitlements { first, second })
+        }
+      }
+    }
   }
 }
 
