@@ -68,11 +68,13 @@ These hold for any items and entitlements. rules.stet and proved.stet state them
   item can't be divided, this is true of `choice.ideal`, and not of the alternatives.
 - The curve runs from where the second party has 100 points to where the first has. Each corner is
   efficient and shows the right points, and no division lies beyond the line between two corners.
+- Every `Fraction` is in lowest terms, and two are `==` exactly when they have the same value. So with
+  equal entitlements, `first_points == second_points`.
 - `settle` and `trade_offs` always finish, never panic, and fail exactly when a total isn't 100.
 
 ## What's only tested
 - The points agree with a plain version that moves items across one at a time.
 - Ties follow the listed order, and you're only asked to choose when no order of tied items avoids it.
-- Fractions are in lowest terms, and print properly. `WrongTotal` names the right party and total.
+- Fractions print properly. `WrongTotal` names the right party and total.
 
 The ranges of points and entitlements are checked as your program builds an `Item` or `Entitlements`.

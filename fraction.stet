@@ -1,9 +1,11 @@
 // Exact fractions, for the portions of a split item and the points that they bring.
+import ./proofs/divisors { euclid, euclid_divides, euclid_of_difference, euclid_scales }
 
 // It's always in lowest terms, so equal fractions are `==`. Its parts are wider than an Int because
 // they are multiples of the entitlements, which can be any positive Int.
 pub type Fraction { pub readonly numerator: i128, pub readonly denominator: i128 }
   where numerator >= 0 and denominator > 0
+  claim euclid(@numerator, @denominator) == 1
 
 pub Fraction is Equal
 
@@ -19,6 +21,7 @@ pub fn reduced(numerator: i128, denominator: i128) -> Fraction {
   claim result.numerator <= numerator and result.denominator <= denominator
 
   divisor = greatest_common_divisor(numerator, denominator)
+  proof euclid_scales(numerator / divisor, denominator / divisor, divisor)
   Fraction { numerator: numerator / divisor, denominator: denominator / divisor }
 }
 
@@ -32,6 +35,7 @@ pub fn whole(number: Int) -> Fraction {
 pub fn complement(portion: Fraction) -> Fraction {
   require portion.numerator <= portion.denominator
 
+  proof euclid_of_difference(portion.numerator, portion.denominator)
   Fraction { ..portion, numerator: portion.denominator - portion.numerator }
 }
 
@@ -41,6 +45,7 @@ pub fn Fraction.to_float(self) -> F64 { F64(@numerator) / F64(@denominator) }
 fn greatest_common_divisor(a: i128, b: i128) -> i128 {
   require a >= 0, b > 0
   claim result > 0 and a % result == 0 and b % result == 0
+  claim result == euclid(a, b)
 
   var divisor = b, remainder = a % b
   while remainder > 0 {
@@ -52,18 +57,4 @@ fn greatest_common_divisor(a: i128, b: i128) -> i128 {
 
   proof euclid_divides(a, b)
   divisor
-}
-
-spec fn euclid(a: Int, b: Int) -> Int {
-  decreases b
-
-  if a < 0 or b <= 0 { a } else { euclid(b, a % b) }
-}
-
-proof fn euclid_divides(a: Int, b: Int) {
-  require a >= 0, b >= 0, a + b > 0
-  decreases b
-  claim euclid(a, b) > 0 and a % euclid(a, b) == 0 and b % euclid(a, b) == 0
-
-  if b > 0 { euclid_divides(b, a % b) }
 }

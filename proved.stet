@@ -1,9 +1,12 @@
 // What the claims on `settle` mean for the two parties. This file is only here for its proofs.
 import ./dispute { Entitlements, Item }
+import ./fraction { Fraction }
 import ./proofs/bounds { nobody_gets_more_than_everything }
+import ./proofs/divisors { euclid_is_greatest, euclid_scales }
 import ./rules {
-  Division, adds_up, first_gets, first_receives, first_total, improves_on, is_efficient,
-  is_improvement, matches, resolves, second_gets, second_receives, second_total, unit_of,
+  Division, adds_up, first_gets, first_receives, first_total, has_value, improves_on, is_efficient,
+  is_improvement, matches, reports_its_points, resolves, second_gets, second_receives, second_total,
+  unit_of,
 }
 import ./settlement { Settlement }
 import ./settling { Resolution, settle }
@@ -34,8 +37,26 @@ pub proof fn equals_get_the_same_and_at_least_half(items: [Item], due: Entitleme
   require adds_up(items), due.first == due.second
   claim settle(items, due).resolution is not :unmatched(_)
   claim is_even(ideal(settle(items, due).resolution))
+  claim shows_equal_points(ideal(settle(items, due).resolution))
 
   resolution_is_even(settle(items, due).resolution, items, due)
+  even_points_are_equal(ideal(settle(items, due).resolution))
+}
+
+pub proof fn fractions_are_in_lowest_terms(fraction: Fraction, factor: Int) {
+  require factor > 1
+  claim fraction.numerator % factor != 0 or fraction.denominator % factor != 0
+
+  if fraction.numerator % factor == 0 and fraction.denominator % factor == 0 {
+    euclid_is_greatest(fraction.numerator, fraction.denominator, factor)
+  }
+}
+
+pub proof fn fractions_compare_by_value(a: Fraction, b: Fraction) {
+  claim (a == b) == (a.numerator * b.denominator == b.numerator * a.denominator)
+
+  euclid_scales(a.numerator, a.denominator, b.denominator)
+  euclid_scales(b.numerator, b.denominator, a.denominator)
 }
 
 spec fn is_even(settlement: Settlement) -> Bool {
@@ -53,6 +74,28 @@ proof fn resolution_is_even(resolution: Resolution, items: [Item], due: Entitlem
   if settlement.split is none {
     nobody_gets_more_than_everything(settlement.first, settlement.second, items)
   }
+}
+
+spec fn shows_equal_points(settlement: Settlement) -> Bool {
+  settlement.first_points == settlement.second_points
+}
+
+proof fn even_points_are_equal(settlement: Settlement) {
+  require reports_its_points(settlement), is_even(settlement)
+  claim shows_equal_points(settlement)
+
+  (first, second) = (settlement.first_points, settlement.second_points)
+  same_value_is_equal(first, second, first_receives(settlement), unit_of(settlement))
+}
+
+proof fn same_value_is_equal(a: Fraction, b: Fraction, numerator: Int, denominator: Int) {
+  require denominator > 0,
+    has_value(a, numerator, denominator),
+    has_value(b, numerator, denominator)
+  claim a == b
+
+  scaling_keeps_order(a.numerator * b.denominator, b.numerator * a.denominator, denominator)
+  fractions_compare_by_value(a, b)
 }
 
 proof fn resolution_is_fair(resolution: Resolution, items: [Item], due: Entitlements) {
