@@ -1,7 +1,9 @@
 // The curve of efficient trade-offs.
 import ./dispute { Item, Points, WrongTotal, check_totals, total_points }
 import ./ranking { is_ranked, rank }
-import ./rules { adds_up, first_total, has_right_points, is_trade, second_total, spans }
+import ./rules {
+  adds_up, first_total, has_right_points, is_trade, keeps_listed_order, second_total, spans,
+}
 
 // A whole-item division, in which the first party has `ranking[..cut]` and the second has the rest.
 pub data Corner { cut: Size, first_points: Points, second_points: Points }
@@ -13,6 +15,7 @@ pub data Curve { ranking: List<Item>, corners: List<Corner> }
 pub fn curve_of(items: [Item]) -> Curve fails WrongTotal {
   claim succeeds == adds_up(items)
   claim if succeeds { spans(result, items) and is_ranked(result.ranking) }
+  claim if succeeds { keeps_listed_order(result.ranking, items) }
 
   check_totals(items)
   ranking = rank(items)

@@ -1,13 +1,17 @@
 // Ranks items by the ratio of the two valuations, from the one that most clearly belongs with the
 // first party to the one that most clearly belongs with the second.
 import ./dispute { Item }
+import ./proofs/stability { stable_sort_keeps_listed_order }
+import ./rules { keeps_listed_order }
 
 // Items with the same ratio stay in the order that they were given.
 pub fn rank(items: [Item]) -> List<Item> {
   claim is_permutation(result, items) and is_ranked(result)
+  claim keeps_listed_order(result, items)
 
   var ranking = copy items
   ranking.sort_with(ranks_before)
+  proof stable_sort_keeps_listed_order(ranking, items)
   ranking
 }
 

@@ -37,6 +37,20 @@ pub spec fn is_trade(from: Corner, to: Corner) -> Bool {
     and to.second_points < from.second_points
 }
 
+// All items that the second party doesn't want count as having one ratio, even 0 / 0.
+pub spec fn has_same_ratio(a: Item, b: Item) -> Bool {
+  a.first * b.second == b.first * a.second and (a.second == 0) == (b.second == 0)
+}
+
+pub spec fn tied_with(items: [Item], like: Item) -> [Item] {
+  items.filter(item => has_same_ratio(item, like))
+}
+
+// Items with the same ratio are in the order that they were listed.
+pub spec fn keeps_listed_order(ranking: [Item], items: [Item]) -> Bool {
+  every like: Item { tied_with(ranking, like) == tied_with(items, like) }
+}
+
 // Any division at all, however many items it splits. The first party gets `shares[at] / parts` of
 // each item, and the second gets the rest. As a spec type, its numbers can be of any size.
 pub spec data Division { shares: List<Int>, parts: Int }

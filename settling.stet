@@ -10,7 +10,7 @@ import ./dispute
 import ./fraction
 import ./proofs/bounds { points_are_within_total }
 import ./proofs/efficiency { curve_is_frontier }
-import ./rules { adds_up, is_frontier, resolves, spans }
+import ./rules { adds_up, is_frontier, keeps_listed_order, resolves, spans }
 import ./settlement
 import ./ties
 
@@ -59,6 +59,7 @@ pub fn trade_offs(items: [Item]) -> Curve fails WrongTotal {
   claim terminates
   claim succeeds == adds_up(items)
   claim if succeeds { spans(result, items) and is_frontier(result, items) }
+  claim if succeeds { keeps_listed_order(result.ranking, items) }
 
   efficient = curve.curve_of(items)
   proof curve_is_frontier(efficient, items)
