@@ -7,7 +7,7 @@ import ./dispute { Entitlements, Item }
 import ./fraction
 import ./proofs/crossing { split_is_efficient, split_matches }
 import ./ranking { is_ranked }
-import ./rules { is_frontier, resolves, spans }
+import ./rules { follows, ideal_of, is_frontier, resolves, spans }
 import ./settlement { Settlement, at_corner, past_corner }
 
 pub type Resolution =
@@ -27,6 +27,8 @@ pub data Alternatives { item: Item, ideal: Settlement, to_first: Settlement, to_
 pub fn balance(curve: Curve, entitlements: Entitlements, items: ProofOnly<[Item]>) -> Resolution {
   proved require spans(curve, items), is_frontier(curve, items), is_ranked(curve.ranking)
   claim resolves(result, items, entitlements)
+  claim follows(ideal_of(result), curve.ranking)
+  claim ideal_of(result).first.size >= curve.corners[0].cut
 
   Curve { ranking, corners } = curve
   reached = corners.find_where(corner => lead(corner, entitlements) >= 0)

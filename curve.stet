@@ -16,6 +16,9 @@ pub fn curve_of(items: [Item]) -> Curve fails WrongTotal {
   claim succeeds == adds_up(items)
   claim if succeeds { spans(result, items) and is_ranked(result.ranking) }
   claim if succeeds { keeps_listed_order(result.ranking, items) }
+  claim if succeeds {
+    every item in result.ranking[result.corners[0].cut..] { item.second > 0 }
+  }
 
   check_totals(items)
   ranking = rank(items)

@@ -4,20 +4,12 @@ import ./fraction { Fraction }
 import ./proofs/bounds { nobody_gets_more_than_everything }
 import ./proofs/divisors { euclid_is_greatest, euclid_scales }
 import ./rules {
-  Division, adds_up, first_gets, first_receives, first_total, has_value, improves_on, is_efficient,
-  is_improvement, matches, reports_its_points, resolves, second_gets, second_receives, second_total,
-  unit_of,
+  Division, adds_up, first_gets, first_receives, first_total, has_value, ideal_of, improves_on,
+  is_efficient, is_improvement, matches, reports_its_points, resolves, second_gets, second_receives,
+  second_total, unit_of,
 }
 import ./settlement { Settlement }
 import ./settling { Resolution, settle }
-
-// The settlement that's reached, or that would be if its item could be divided.
-spec fn ideal(resolution: Resolution) -> Settlement {
-  match resolution {
-    :matched(settlement) | :unmatched(settlement) => settlement
-    :indivisible(choice) => choice.ideal
-  }
-}
 
 // Nobody does worse than by taking their entitlement's share of every item.
 spec fn gives_fair_shares(settlement: Settlement, due: Entitlements) -> Bool {
@@ -28,7 +20,7 @@ spec fn gives_fair_shares(settlement: Settlement, due: Entitlements) -> Bool {
 
 pub proof fn nobody_is_shortchanged(items: [Item], due: Entitlements) {
   require adds_up(items)
-  claim gives_fair_shares(ideal(settle(items, due).resolution), due)
+  claim gives_fair_shares(ideal_of(settle(items, due).resolution), due)
 
   resolution_is_fair(settle(items, due).resolution, items, due)
 }
@@ -36,11 +28,11 @@ pub proof fn nobody_is_shortchanged(items: [Item], due: Entitlements) {
 pub proof fn equals_get_the_same_and_at_least_half(items: [Item], due: Entitlements) {
   require adds_up(items), due.first == due.second
   claim settle(items, due).resolution is not :unmatched(_)
-  claim is_even(ideal(settle(items, due).resolution))
-  claim shows_equal_points(ideal(settle(items, due).resolution))
+  claim is_even(ideal_of(settle(items, due).resolution))
+  claim shows_equal_points(ideal_of(settle(items, due).resolution))
 
   resolution_is_even(settle(items, due).resolution, items, due)
-  even_points_are_equal(ideal(settle(items, due).resolution))
+  even_points_are_equal(ideal_of(settle(items, due).resolution))
 }
 
 pub proof fn fractions_are_in_lowest_terms(fraction: Fraction, factor: Int) {
@@ -66,9 +58,9 @@ spec fn is_even(settlement: Settlement) -> Bool {
 
 proof fn resolution_is_even(resolution: Resolution, items: [Item], due: Entitlements) {
   require adds_up(items), resolves(resolution, items, due), due.first == due.second
-  claim resolution is not :unmatched(_) and is_even(ideal(resolution))
+  claim resolution is not :unmatched(_) and is_even(ideal_of(resolution))
 
-  settlement = ideal(resolution)
+  settlement = ideal_of(resolution)
   resolution_is_fair(resolution, items, due)
   scaling_keeps_order(first_receives(settlement), 50 * unit_of(settlement), due.first)
   if settlement.split is none {
@@ -100,9 +92,9 @@ proof fn same_value_is_equal(a: Fraction, b: Fraction, numerator: Int, denominat
 
 proof fn resolution_is_fair(resolution: Resolution, items: [Item], due: Entitlements) {
   require adds_up(items), resolves(resolution, items, due)
-  claim gives_fair_shares(ideal(resolution), due)
+  claim gives_fair_shares(ideal_of(resolution), due)
 
-  if resolution is not :unmatched(_) { efficient_match_is_fair(ideal(resolution), items, due) }
+  if resolution is not :unmatched(_) { efficient_match_is_fair(ideal_of(resolution), items, due) }
 }
 
 // If either party had less than its share then both would, and sharing every item would beat that.

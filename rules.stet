@@ -221,3 +221,25 @@ pub spec fn are_neighbors(choice: Alternatives) -> Bool {
     and to_second.first == ideal.first
     and to_second.second == [item] + ideal.second
 }
+
+// The settlement that's reached, or that would be if its item could be divided.
+pub spec fn ideal_of(resolution: Resolution) -> Settlement {
+  match resolution {
+    :matched(settlement) | :unmatched(settlement) => settlement
+    :indivisible(choice) => choice.ideal
+  }
+}
+
+// The first party has the start of the ranking, the second has its end, and a split item is
+// between.
+pub spec fn follows(settlement: Settlement, ranking: [Item]) -> Bool {
+  split = settlement.split else return settlement.first + settlement.second == ranking
+  settlement.first + [split.item] + settlement.second == ranking
+}
+
+// The second party gets no part of an item that it gave no points to. So one that nobody wants goes
+// whole to the first.
+pub spec fn second_wants_all_it_gets(settlement: Settlement) -> Bool {
+  (every item in settlement.second { item.second > 0 })
+    and if settlement.split is some(split) { split.item.second > 0 }
+}

@@ -3,7 +3,8 @@ import ./curve { Corner }
 import ./dispute { Item, total_points }
 import ./fraction { Fraction }
 import ./rules {
-  first_receives, hands_out, has_right_points, reports_its_points, second_receives, unit_of,
+  first_receives, follows, hands_out, has_right_points, reports_its_points, second_receives,
+  unit_of,
 }
 
 // `first` and `second` are the items that each party gets whole. Each party's points are by its own
@@ -22,6 +23,7 @@ pub data Split { item: Item, first: Fraction, second: Fraction }
 pub fn at_corner(ranking: [Item], corner: Corner) -> Settlement {
   proved require has_right_points(corner, ranking)
   claim hands_out(result, ranking) and reports_its_points(result)
+  claim follows(result, ranking) and result.first.size == corner.cut
   claim first_receives(result) == corner.first_points
     and second_receives(result) == corner.second_points
 
@@ -39,6 +41,7 @@ pub fn past_corner(ranking: [Item], corner: Corner, portion: Fraction) -> Settle
   proved require has_right_points(corner, ranking), corner.cut < ranking.size
   proved require 0 < portion.numerator < portion.denominator <= 2 * total_points * Int.max_value()
   claim hands_out(result, ranking) and reports_its_points(result)
+  claim follows(result, ranking) and result.first.size == corner.cut
   claim unit_of(result) == portion.denominator
   claim first_receives(result)
     == corner.first_points * portion.denominator + ranking[corner.cut].first * portion.numerator

@@ -10,7 +10,10 @@ import ./dispute
 import ./fraction
 import ./proofs/bounds { points_are_within_total }
 import ./proofs/efficiency { curve_is_frontier }
-import ./rules { adds_up, is_frontier, keeps_listed_order, resolves, spans }
+import ./rules {
+  adds_up, follows, ideal_of, is_frontier, keeps_listed_order, resolves, second_wants_all_it_gets,
+  spans,
+}
 import ./settlement
 import ./ties
 
@@ -42,6 +45,9 @@ pub fn settle(
   claim if succeeds {
     spans(result.curve, items) and is_frontier(result.curve, items)
   }
+
+  claim if succeeds { follows(ideal_of(result.resolution), result.curve.ranking) }
+  claim if succeeds { second_wants_all_it_gets(ideal_of(result.resolution)) }
 
   outcome = settle_in_order(items, entitlements, proof_only(items))
   proof if outcome.resolution is :indivisible(stuck) { points_are_within_total(stuck.ideal, items) }
@@ -75,6 +81,9 @@ fn settle_in_order(order: [Item], entitlements: Entitlements, items: ProofOnly<[
   claim if succeeds {
     spans(result.curve, items) and is_frontier(result.curve, items)
   }
+
+  claim if succeeds { follows(ideal_of(result.resolution), result.curve.ranking) }
+  claim if succeeds { second_wants_all_it_gets(ideal_of(result.resolution)) }
 
   efficient = curve.curve_of(order)
   proof curve_is_frontier(efficient, items)
