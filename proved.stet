@@ -2,11 +2,13 @@
 import ./dispute { Entitlements, Item }
 import ./fraction { Fraction }
 import ./proofs/bounds { nobody_gets_more_than_everything }
+import ./proofs/divisions { sharing_everything }
 import ./proofs/divisors { euclid_is_greatest, euclid_scales }
+import ./proofs/uniqueness { resolutions_agree, same_value_is_equal }
 import ./rules {
-  Division, adds_up, first_gets, first_receives, first_total, has_value, ideal_of, improves_on,
-  is_efficient, is_improvement, matches, reports_its_points, resolves, second_gets, second_receives,
-  second_total, unit_of,
+  Division, adds_up, first_gets, first_receives, first_total, have_same_points, ideal_of,
+  improves_on, is_efficient, is_improvement, matches, reports_its_points, resolves, second_gets,
+  second_receives, second_total, unit_of,
 }
 import ./settlement { Settlement }
 import ./settling { Resolution, settle }
@@ -33,6 +35,20 @@ pub proof fn equals_get_the_same_and_at_least_half(items: [Item], due: Entitleme
 
   resolution_is_even(settle(items, due).resolution, items, due)
   even_points_are_equal(ideal_of(settle(items, due).resolution))
+}
+
+// Whoever writes the list can't gain points by its order.
+pub proof fn order_never_changes_the_points(items: [Item], relisted: [Item], due: Entitlements) {
+  require adds_up(items), is_permutation(relisted, items)
+  claim have_same_points(settle(items, due).resolution, settle(relisted, due).resolution)
+
+  resolutions_agree(
+    settle(items, due).resolution,
+    items,
+    settle(relisted, due).resolution,
+    relisted,
+    due,
+  )
 }
 
 pub proof fn fractions_are_in_lowest_terms(fraction: Fraction, factor: Int) {
@@ -76,18 +92,8 @@ proof fn even_points_are_equal(settlement: Settlement) {
   require reports_its_points(settlement), is_even(settlement)
   claim shows_equal_points(settlement)
 
-  (first, second) = (settlement.first_points, settlement.second_points)
-  same_value_is_equal(first, second, first_receives(settlement), unit_of(settlement))
-}
-
-proof fn same_value_is_equal(a: Fraction, b: Fraction, numerator: Int, denominator: Int) {
-  require denominator > 0,
-    has_value(a, numerator, denominator),
-    has_value(b, numerator, denominator)
-  claim a == b
-
-  scaling_keeps_order(a.numerator * b.denominator, b.numerator * a.denominator, denominator)
-  fractions_compare_by_value(a, b)
+  (points, unit) = (first_receives(settlement), unit_of(settlement))
+  same_value_is_equal(settlement.first_points, points, unit, settlement.second_points, points, unit)
 }
 
 proof fn resolution_is_fair(resolution: Resolution, items: [Item], due: Entitlements) {
@@ -129,15 +135,6 @@ proof fn sharing_is_no_better(
 
   sharing = Division { shares: repeated(share, items.size), parts }
   sharing_everything(items, sharing, share)
-}
-
-proof fn sharing_everything(items: [Item], sharing: Division, share: Int) {
-  require sharing.shares.size == items.size, every other in sharing.shares { other == share }
-  decreases items.size
-  claim first_gets(items, sharing) == first_total(items) * share
-  claim second_gets(items, sharing) == second_total(items) * (sharing.parts - share)
-
-  if items.size > 0 { sharing_everything(items[1..], sharing.rest(), share) }
 }
 
 spec fn repeated(share: Int, count: Int) -> [Int] {

@@ -230,6 +230,11 @@ pub spec fn ideal_of(resolution: Resolution) -> Settlement {
   }
 }
 
+pub spec fn have_same_points(a: Resolution, b: Resolution) -> Bool {
+  ideal_of(a).first_points == ideal_of(b).first_points
+    and ideal_of(a).second_points == ideal_of(b).second_points
+}
+
 // The first party has the start of the ranking, the second has its end, and a split item is
 // between.
 pub spec fn follows(settlement: Settlement, ranking: [Item]) -> Bool {

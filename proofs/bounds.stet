@@ -2,7 +2,8 @@
 import ../dispute { Item, total_points }
 import ../fraction { Fraction }
 import ../rules {
-  adds_up, first_receives, first_total, hands_out, reports_its_points, second_total, unit_of,
+  adds_up, first_receives, first_total, hands_out, reports_its_points, second_receives,
+  second_total, unit_of,
 }
 import ../settlement { Settlement }
 
@@ -14,16 +15,25 @@ pub proof fn points_are_within_total(settlement: Settlement, items: [Item]) {
   require adds_up(items), hands_out(settlement, items), reports_its_points(settlement)
   claim is_within_total(settlement.first_points)
 
-  if settlement.split is some(split) {
-    nobody_gets_more_than_everything(settlement.first + [split.item], settlement.second, items)
-    prove first_total(settlement.first) + split.item.first <= 100
-  }
-
+  nobody_receives_more_than_total(settlement, items)
   mul_monotonic(
     first_receives(settlement),
     100 * unit_of(settlement),
     settlement.first_points.denominator,
   )
+}
+
+pub proof fn nobody_receives_more_than_total(settlement: Settlement, items: [Item]) {
+  require adds_up(items), hands_out(settlement, items)
+  claim first_receives(settlement) <= 100 * unit_of(settlement)
+  claim second_receives(settlement) <= 100 * unit_of(settlement)
+
+  if settlement.split is some(split) {
+    nobody_gets_more_than_everything(settlement.first + [split.item], settlement.second, items)
+    prove first_total(settlement.first) + split.item.first <= 100
+    nobody_gets_more_than_everything(settlement.first, [split.item] + settlement.second, items)
+    prove second_total(settlement.second) + split.item.second <= 100
+  }
 }
 
 pub proof fn nobody_gets_more_than_everything(first: [Item], second: [Item], items: [Item]) {

@@ -1,0 +1,145 @@
+// Why the rules leave no choice about the points, whatever order the items are in.
+import ../balance { Resolution }
+import ../dispute { Entitlements, Item }
+import ../fraction { Fraction }
+import ../rules {
+  Division, adds_up, first_receives, has_value, have_same_points, ideal_of, improves_on,
+  is_improvement, is_sound, resolves, second_receives, unit_of,
+}
+import ../settlement { Settlement }
+import ./bounds { nobody_receives_more_than_total }
+import ./divisions { division_of, relisted }
+import ./divisors { euclid_scales }
+
+pub proof fn soundness_ignores_order(settlement: Settlement, from: [Item], to: [Item]) {
+  require is_sound(settlement, from), is_permutation(from, to)
+  claim is_sound(settlement, to)
+
+  (first, second) = (first_receives(settlement), second_receives(settlement))
+  unit = unit_of(settlement)
+  prove every other: Division {
+    if other.divides(to) { not improves_on(other, to, first, second, unit) }
+  } by {
+    prove not improves_on(relisted(other, to, from), from, first, second, unit)
+  }
+}
+
+proof fn is_no_better(a: Settlement, b: Settlement, items: [Item]) {
+  require is_sound(a, items), is_sound(b, items)
+  claim not is_improvement(
+    first_receives(a) * unit_of(b) - first_receives(b) * unit_of(a),
+    second_receives(a) * unit_of(b) - second_receives(b) * unit_of(a),
+  )
+
+  prove not improves_on(
+    division_of(a, items),
+    items,
+    first_receives(b),
+    second_receives(b),
+    unit_of(b),
+  )
+}
+
+// The points are in the ratio of the entitlements, unless whoever is short has all of theirs.
+spec fn is_closest(first: Int, second: Int, unit: Int, due: Entitlements) -> Bool {
+  unit > 0
+    and first <= 100 * unit
+    and second <= 100 * unit
+    and (first * due.second >= second * due.first or first == 100 * unit)
+    and (first * due.second <= second * due.first or second == 100 * unit)
+}
+
+spec fn is_ideal(settlement: Settlement, items: [Item], due: Entitlements) -> Bool {
+  is_sound(settlement, items)
+    and is_closest(
+      first_receives(settlement),
+      second_receives(settlement),
+      unit_of(settlement),
+      due,
+    )
+}
+
+proof fn resolution_is_ideal(resolution: Resolution, items: [Item], due: Entitlements) {
+  require adds_up(items), resolves(resolution, items, due)
+  claim is_ideal(ideal_of(resolution), items, due)
+
+  nobody_receives_more_than_total(ideal_of(resolution), items)
+}
+
+// From one such pair of points to another, the first party can't gain while the second loses.
+proof fn closest_are_no_trade(
+  a_first: Int,
+  a_second: Int,
+  a_unit: Int,
+  b_first: Int,
+  b_second: Int,
+  b_unit: Int,
+  due: Entitlements,
+) {
+  require is_closest(a_first, a_second, a_unit, due), is_closest(b_first, b_second, b_unit, due)
+  claim a_first * b_unit <= b_first * a_unit or a_second * b_unit >= b_second * a_unit
+
+  if b_first == 100 * b_unit {
+    mul_monotonic(a_first, 100 * a_unit, b_unit)
+  } else if a_second == 100 * a_unit {
+    mul_monotonic(b_second, 100 * b_unit, a_unit)
+  } else {
+    mul_monotonic(a_first * due.second, a_second * due.first, b_unit)
+    mul_monotonic(b_second * due.first, b_first * due.second, a_unit)
+    scaling_keeps_order(a_first * b_unit, b_first * a_unit, due.second)
+    scaling_keeps_order(a_second * b_unit, b_second * a_unit, due.first)
+  }
+}
+
+proof fn ideal_is_unique(a: Settlement, b: Settlement, items: [Item], due: Entitlements) {
+  require is_ideal(a, items, due), is_ideal(b, items, due)
+  claim a.first_points == b.first_points and a.second_points == b.second_points
+
+  (a_first, a_second, a_unit) = (first_receives(a), second_receives(a), unit_of(a))
+  (b_first, b_second, b_unit) = (first_receives(b), second_receives(b), unit_of(b))
+  prove a_first * b_unit == b_first * a_unit and a_second * b_unit == b_second * a_unit by {
+    is_no_better(a, b, items)
+    is_no_better(b, a, items)
+    closest_are_no_trade(a_first, a_second, a_unit, b_first, b_second, b_unit, due)
+    closest_are_no_trade(b_first, b_second, b_unit, a_first, a_second, a_unit, due)
+  }
+
+  same_value_is_equal(a.first_points, a_first, a_unit, b.first_points, b_first, b_unit)
+  same_value_is_equal(a.second_points, a_second, a_unit, b.second_points, b_second, b_unit)
+}
+
+pub proof fn resolutions_agree(
+  a: Resolution,
+  items: [Item],
+  b: Resolution,
+  other_order: [Item],
+  due: Entitlements,
+) {
+  require adds_up(items), is_permutation(other_order, items)
+  require resolves(a, items, due), resolves(b, other_order, due)
+  claim have_same_points(a, b)
+
+  resolution_is_ideal(a, items, due)
+  resolution_is_ideal(b, other_order, due)
+  soundness_ignores_order(ideal_of(b), other_order, items)
+  ideal_is_unique(ideal_of(a), ideal_of(b), items, due)
+}
+
+pub proof fn same_value_is_equal(
+  a: Fraction,
+  a_top: Int,
+  a_bottom: Int,
+  b: Fraction,
+  b_top: Int,
+  b_bottom: Int,
+) {
+  require a_bottom > 0, has_value(a, a_top, a_bottom), b_bottom > 0, has_value(b, b_top, b_bottom)
+  require a_top * b_bottom == b_top * a_bottom
+  claim a == b
+
+  scaling_keeps_order(a.numerator * b_bottom, b_top * a.denominator, a_bottom)
+  prove has_value(a, b_top, b_bottom)
+  scaling_keeps_order(a.numerator * b.denominator, b.numerator * a.denominator, b_bottom)
+  euclid_scales(a.numerator, a.denominator, b.denominator)
+  euclid_scales(b.numerator, b.denominator, a.denominator)
+}
