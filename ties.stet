@@ -3,6 +3,7 @@
 import ./balance { Alternatives }
 import ./dispute { Item, Points, total_points }
 import ./proofs/bounds { is_within_total }
+import ./proofs/subsets { are_nonzero, can_make, makes, next_is_optional, picked }
 import ./ranking { ranks_before }
 
 // Returns the same items, listed so that ranking them again spares every indivisible one. Returns
@@ -48,11 +49,39 @@ fn is_tied(a: Item, b: Item) -> Bool { not ranks_before(a, b) and not ranks_befo
 // sum, and there are only a hundred points to add up.
 fn subset_between(amounts: [Points], least: Int, most: Int) -> List<Int>? {
   require most <= total_points
+  claim if result is some(chosen) {
+    are_nonzero(amounts, chosen) and least <= picked(amounts, chosen) <= most
+  }
+
+  claim if result is none {
+    every sum in least..most + 1 { not can_make(amounts, sum) }
+  }
 
   var subsets = Map<Points, List<Int>>.of_pairs([(0, [])])
   for at, amount in amounts {
+    invariant every sum, positions in subsets { makes(amounts[..at], positions, sum) }
+    invariant every sum in 0..most + 1 {
+      if can_make(amounts[..at], sum) { subsets.has(sum) }
+    }
+
+    prove every sum, positions in subsets { makes(amounts[..at + 1], positions, sum) } by {
+      next_is_optional(amounts, at, positions, sum)
+    }
+
     if amount == 0 { continue }
-    for entry in subsets.entry_list() {
+    spec known = subsets
+    entries = subsets.entry_list()
+    for done, entry in entries {
+      invariant every sum, positions in subsets { makes(amounts[..at + 1], positions, sum) }
+      invariant every sum: Points {
+        if known.has(sum) { subsets.has(sum) }
+      }
+
+      invariant every earlier in entries[..done] {
+        if earlier.key + amount <= most { subsets.has(earlier.key + amount) }
+      }
+
+      proof next_is_optional(amounts, at, entry.value, entry.key)
       sum = entry.key + amount
       if sum <= most { _ = subsets.get_or_insert(sum, entry.value + [at]) }
     }

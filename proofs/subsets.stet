@@ -1,0 +1,40 @@
+// The sums that can be made from some of a list of amounts.
+import ../dispute { Points }
+
+pub spec fn can_make(amounts: [Points], sum: Int) -> Bool {
+  claim if result { sum >= 0 }
+
+  last = amounts.last() else return sum == 0
+  earlier = amounts[..amounts.size - 1]
+  can_make(earlier, sum) or can_make(earlier, sum - last)
+}
+
+// The sum of the amounts at these positions.
+pub spec fn picked(amounts: [Points], positions: [Int]) -> Int {
+  last = amounts.last() else return 0
+  earlier = amounts[..amounts.size - 1]
+  picked(earlier, positions) + if positions.has(earlier.size) { last } else { 0 }
+}
+
+pub spec fn are_nonzero(amounts: [Points], positions: [Int]) -> Bool {
+  every at in positions { 0 <= at < amounts.size and amounts[at] > 0 }
+}
+
+pub spec fn makes(amounts: [Points], positions: [Int], sum: Int) -> Bool {
+  are_nonzero(amounts, positions) and picked(amounts, positions) == sum
+}
+
+pub proof fn next_is_optional(amounts: [Points], at: Int, positions: [Int], sum: Int) {
+  require 0 <= at < amounts.size, makes(amounts[..at], positions, sum)
+  claim makes(amounts[..at + 1], positions, sum)
+  claim if amounts[at] > 0 {
+    makes(amounts[..at + 1], positions + [at], sum + amounts[at])
+  }
+
+  later_position_adds_nothing(amounts[..at], positions, at)
+}
+
+proof fn later_position_adds_nothing(amounts: [Points], positions: [Int], at: Int) {
+  require at >= amounts.size
+  claim picked(amounts, positions + [at]) == picked(amounts, positions)
+}
