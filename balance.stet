@@ -29,6 +29,7 @@ pub fn balance(curve: Curve, entitlements: Entitlements, items: ProofOnly<[Item]
   claim resolves(result, items, entitlements)
   claim follows(ideal_of(result), curve.ranking)
   claim ideal_of(result).first.size >= curve.corners[0].cut
+  claim if result is :indivisible(choice) { choice.item.first > 0 }
 
   Curve { ranking, corners } = curve
   reached = corners.find_where(corner => lead(corner, entitlements) >= 0)

@@ -51,12 +51,28 @@ pub spec fn keeps_listed_order(ranking: [Item], items: [Item]) -> Bool {
   every like: Item { tied_with(ranking, like) == tied_with(items, like) }
 }
 
+// What the first party gets from the items with a higher ratio.
+pub spec fn points_ahead(items: [Item], like: Item) -> Int {
+  items.sum(item => if item.first * like.second > like.first * item.second {
+    item.first
+  } else {
+    0
+  })
+}
+
 // Any division at all, however many items it splits. The first party gets `shares[at] / parts` of
 // each item, and the second gets the rest. As a spec type, its numbers can be of any size.
 pub spec data Division { shares: List<Int>, parts: Int }
 
 pub spec fn Division.divides(self, items: [Item]) -> Bool {
   @shares.size == items.size and @parts > 0 and every share in @shares { 0 <= share <= @parts }
+}
+
+// It may split any number of items, but none that can't be divided.
+pub spec fn Division.spares(self, items: [Item]) -> Bool {
+  @divides(items) and every at, item in items {
+    item.is_divisible or @shares[at] == 0 or @shares[at] == @parts
+  }
 }
 
 pub spec fn Division.rest(self) -> Division {
@@ -220,6 +236,19 @@ pub spec fn are_neighbors(choice: Alternatives) -> Bool {
     and to_second.split is none
     and to_second.first == ideal.first
     and to_second.second == [item] + ideal.second
+}
+
+// Every division that leaves the indivisible items whole gives one party less than `ideal` does.
+pub spec fn is_out_of_reach(ideal: Settlement, items: [Item]) -> Bool {
+  opaque
+  every other: Division {
+    if other.spares(items) { not is_as_good(other, ideal, items) }
+  }
+}
+
+pub spec fn is_as_good(other: Division, settlement: Settlement, items: [Item]) -> Bool {
+  first_gets(items, other) * unit_of(settlement) >= first_receives(settlement) * other.parts
+    and second_gets(items, other) * unit_of(settlement) >= second_receives(settlement) * other.parts
 }
 
 // The settlement that's reached, or that would be if its item could be divided.

@@ -10,6 +10,8 @@ import ./dispute
 import ./fraction
 import ./proofs/bounds { points_are_within_total }
 import ./proofs/efficiency { curve_is_frontier }
+import ./proofs/unavoidable { ideal_is_out_of_reach }
+import ./ranking { is_ranked }
 import ./rules {
   adds_up, follows, ideal_of, is_frontier, keeps_listed_order, resolves, second_wants_all_it_gets,
   spans,
@@ -57,6 +59,10 @@ pub fn settle(
     return settle_in_order(reordered, entitlements, proof_only(items))
   }
 
+  proof if outcome.resolution is :indivisible(stuck) {
+    ideal_is_out_of_reach(stuck.ideal, stuck.item, outcome.curve.ranking, items)
+  }
+
   outcome
 }
 
@@ -84,6 +90,8 @@ fn settle_in_order(order: [Item], entitlements: Entitlements, items: ProofOnly<[
 
   claim if succeeds { follows(ideal_of(result.resolution), result.curve.ranking) }
   claim if succeeds { second_wants_all_it_gets(ideal_of(result.resolution)) }
+  claim if succeeds { is_ranked(result.curve.ranking) }
+  claim if succeeds and result.resolution is :indivisible(choice) { choice.item.first > 0 }
 
   efficient = curve.curve_of(order)
   proof curve_is_frontier(efficient, items)

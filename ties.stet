@@ -2,15 +2,18 @@
 // for an order that doesn't stop in the middle of an item that can't be divided.
 import ./balance { Alternatives }
 import ./dispute { Item, Points, total_points }
-import ./proofs/bounds { is_within_total }
+import ./proofs/bounds { is_within_total, rounding_keeps_order }
 import ./proofs/subsets { are_nonzero, can_make, makes, next_is_optional, picked }
+import ./proofs/unavoidable { adjustable_points, has_no_subset, is_near, whole_amounts }
 import ./ranking { ranks_before }
+import ./rules { has_same_ratio, points_ahead }
 
 // Returns the same items, listed so that ranking them again spares every indivisible one. Returns
 // none if no order does.
 pub fn sparing_order(ranking: [Item], stuck: Alternatives) -> List<Item>? {
   proved require is_within_total(stuck.ideal.first_points)
   claim if result is some(reordered) { is_permutation(reordered, ranking) }
+  claim if result is none { has_no_subset(ranking, stuck.item, stuck.ideal.first_points) }
 
   // Amounts are in the first party's points. It needs between `least` and `most` from tied items
   // that it gets whole, and the divisible ones make up the rest.
@@ -25,6 +28,16 @@ pub fn sparing_order(ranking: [Item], stuck: Alternatives) -> List<Item>? {
   amounts: List<Points> = ranking.map(item => {
     if is_tied(item, stuck.item) and not item.is_divisible { item.first } else { 0 }
   })
+
+  prove secured == points_ahead(ranking, stuck.item)
+  prove adjustable == adjustable_points(ranking, stuck.item)
+  prove amounts == whole_amounts(ranking, stuck.item)
+  prove every sum in 0..101 {
+    is_near(ranking, stuck.item, sum, ideal.numerator, ideal.denominator) == (least <= sum <= most)
+  } by {
+    rounding_keeps_order(ideal, secured + sum)
+    rounding_keeps_order(ideal, secured + sum + adjustable)
+  }
 
   chosen = try subset_between(amounts, least, most)
   var front = List<Item>(), middle = List<Item>(), back = List<Item>()
@@ -43,7 +56,11 @@ pub fn sparing_order(ranking: [Item], stuck: Alternatives) -> List<Item>? {
   front + middle + back
 }
 
-fn is_tied(a: Item, b: Item) -> Bool { not ranks_before(a, b) and not ranks_before(b, a) }
+fn is_tied(a: Item, b: Item) -> Bool {
+  claim result == has_same_ratio(a, b)
+
+  not ranks_before(a, b) and not ranks_before(b, a)
+}
 
 // Returns the positions of some amounts whose sum is in the range. It keeps one subset for each
 // sum, and there are only a hundred points to add up.

@@ -1,4 +1,4 @@
-// Why nobody gets more than a hundred points.
+// Why nobody gets more than a hundred points, and how points compare with whole numbers.
 import ../dispute { Item, total_points }
 import ../fraction { Fraction }
 import ../rules {
@@ -6,6 +6,7 @@ import ../rules {
   second_total, unit_of,
 }
 import ../settlement { Settlement }
+import ./divisors { euclid_is_greatest }
 
 pub spec fn is_within_total(points: Fraction) -> Bool {
   points.numerator <= total_points * points.denominator
@@ -39,4 +40,18 @@ pub proof fn nobody_receives_more_than_total(settlement: Settlement, items: [Ite
 pub proof fn nobody_gets_more_than_everything(first: [Item], second: [Item], items: [Item]) {
   require is_permutation(first + second, items)
   claim first_total(first) <= first_total(items) and second_total(second) <= second_total(items)
+}
+
+// In lowest terms, only a whole number has no remainder.
+pub proof fn rounding_keeps_order(points: Fraction, whole: Int) {
+  spec down = points.numerator / points.denominator
+  spec up = if points.denominator == 1 { down } else { down + 1 }
+  claim (whole * points.denominator <= points.numerator) == (whole <= down)
+  claim (points.numerator <= whole * points.denominator) == (up <= whole)
+
+  if points.numerator % points.denominator == 0 {
+    euclid_is_greatest(points.numerator, points.denominator, points.denominator)
+  }
+
+  scaling_keeps_order(whole, down, points.denominator)
 }

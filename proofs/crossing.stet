@@ -4,7 +4,7 @@ import ../dispute { Entitlements, Item }
 import ../fraction { Fraction }
 import ../ranking { is_ranked }
 import ../rules { has_right_points, has_value, is_efficient, is_trade }
-import ./efficiency { corner_is_highest, highest, highest_is_efficient }
+import ./efficiency { cut_is_highest, highest, highest_is_efficient }
 
 // The points at `portion` of the way between two corners, in units of 1 / portion.denominator.
 spec fn first_between(from: Corner, to: Corner, portion: Fraction) -> Int {
@@ -34,7 +34,7 @@ pub proof fn split_is_efficient(
   )
 
   (p, q) = (from.second_points - to.second_points, to.first_points - from.first_points)
-  corner_is_highest(items, ranking, from, p, q)
+  cut_is_highest(items, ranking, from.cut, p, q)
   (first, second) = (first_between(from, to, portion), second_between(from, to, portion))
   highest_is_efficient(items, first, second, portion.denominator, p, q)
 }

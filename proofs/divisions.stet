@@ -77,6 +77,7 @@ pub spec fn relisted(division: Division, from: [Item], to: [Item]) -> Division {
   claim result.divides(to) and result.parts == division.parts
   claim first_gets(to, result) == first_gets(from, division)
   claim second_gets(to, result) == second_gets(from, division)
+  claim if division.spares(from) { result.spares(to) }
 
   if to.size == 0 { return division }
   prove from.has(to[0])

@@ -17,7 +17,7 @@ pub spec fn highest(items: [Item], p: Int, q: Int) -> Int {
   items.sum(item => max(p * item.first, q * item.second))
 }
 
-proof fn none_is_higher(items: [Item], other: Division, p: Int, q: Int) {
+pub proof fn none_is_higher(items: [Item], other: Division, p: Int, q: Int) {
   require other.divides(items)
   decreases items.size
   claim p * first_gets(items, other) + q * second_gets(items, other)
@@ -30,7 +30,7 @@ proof fn none_is_higher(items: [Item], other: Division, p: Int, q: Int) {
   }
 }
 
-proof fn mix_is_at_most_larger(a: Int, b: Int, share: Int, parts: Int) {
+pub proof fn mix_is_at_most_larger(a: Int, b: Int, share: Int, parts: Int) {
   require 0 <= share <= parts
   claim a * share + b * (parts - share) <= max(a, b) * parts
 }
@@ -82,16 +82,13 @@ pub proof fn highest_is_efficient(
   }
 }
 
-// The weights are the points of the item after the corner, swapped, which makes it a toss-up.
-pub proof fn corner_is_highest(items: [Item], ranking: [Item], corner: Corner, p: Int, q: Int) {
-  require is_permutation(ranking, items), is_ranked(ranking), has_right_points(corner, ranking)
-  require corner.cut < ranking.size,
-    p == ranking[corner.cut].second,
-    q == ranking[corner.cut].first,
-    p > 0
-  claim p * corner.first_points + q * corner.second_points == highest(items, p, q)
+// The weights are the points of the item after the cut, swapped, which makes it a toss-up.
+pub proof fn cut_is_highest(items: [Item], ranking: [Item], cut: Int, p: Int, q: Int) {
+  require is_permutation(ranking, items), is_ranked(ranking), 0 <= cut < ranking.size
+  require p == ranking[cut].second, q == ranking[cut].first, p > 0
+  claim p * first_total(ranking[..cut]) + q * second_total(ranking[cut..]) == highest(items, p, q)
 
-  (front, back) = (ranking[..corner.cut], ranking[corner.cut..])
+  (front, back) = (ranking[..cut], ranking[cut..])
 
   // The ranking puts each item on the side that it weighs more for.
   prove (every item in front { p * item.first >= q * item.second })
@@ -109,7 +106,7 @@ proof fn trade_is_on_frontier(items: [Item], ranking: [Item], from: Corner, to: 
 
   p = from.second_points - to.second_points
   q = to.first_points - from.first_points
-  corner_is_highest(items, ranking, from, p, q)
+  cut_is_highest(items, ranking, from.cut, p, q)
 
   // Moving a toss-up doesn't change the weighted total, so the next corner has the highest too.
   highest_is_efficient(items, to.first_points, to.second_points, 1, p, q)

@@ -38,3 +38,15 @@ proof fn later_position_adds_nothing(amounts: [Points], positions: [Int], at: In
   require at >= amounts.size
   claim picked(amounts, positions + [at]) == picked(amounts, positions)
 }
+
+pub proof fn first_is_optional(amounts: [Points], sum: Int) {
+  require amounts.size > 0, can_make(amounts[1..], sum)
+  decreases amounts.size
+  claim can_make(amounts, sum) and can_make(amounts, sum + amounts[0])
+
+  if amounts.size > 1 {
+    (earlier, last) = (amounts[..amounts.size - 1], amounts[amounts.size - 1])
+    prove amounts[1..][..amounts.size - 2] == earlier[1..]
+    first_is_optional(earlier, if can_make(earlier[1..], sum) { sum } else { sum - last })
+  }
+}

@@ -1,0 +1,202 @@
+// Why no division spares the indivisible items, if the search among the tied ones finds nothing.
+//
+// Take the weights that make the split item a toss-up. A division that's as good as the ideal has
+// the highest weighted total too, so it can only differ from the ideal in the tied items.
+import ../dispute { Item, Points }
+import ../fraction { Fraction }
+import ../ranking { is_ranked }
+import ../rules {
+  Division, first_gets, first_receives, first_total, follows, hands_out, has_same_ratio, has_value,
+  is_as_good, is_out_of_reach, points_ahead, reports_its_points, second_gets, second_receives,
+  second_total, unit_of,
+}
+import ../settlement { Settlement }
+import ./bounds { is_within_total }
+import ./divisions { relisted }
+import ./efficiency { cut_is_highest, highest, mix_is_at_most_larger, none_is_higher }
+import ./subsets { can_make, first_is_optional }
+
+pub spec fn whole_amount(item: Item, like: Item) -> Points {
+  if has_same_ratio(item, like) and not item.is_divisible { item.first } else { 0 }
+}
+
+pub spec fn whole_amounts(items: [Item], like: Item) -> [Points] {
+  items.map(item => whole_amount(item, like))
+}
+
+pub spec fn adjustable_points(items: [Item], like: Item) -> Int {
+  items.sum(item => if has_same_ratio(item, like) and item.is_divisible { item.first } else { 0 })
+}
+
+// If the first party gets `sum` from whole tied items, the divisible ones can make up the rest.
+pub spec fn is_near(items: [Item], like: Item, sum: Int, numerator: Int, denominator: Int) -> Bool {
+  least = points_ahead(items, like) + sum
+  least * denominator <= numerator <= (least + adjustable_points(items, like)) * denominator
+}
+
+pub spec fn has_no_subset(items: [Item], like: Item, points: Fraction) -> Bool {
+  every sum in 0..101 {
+    if can_make(whole_amounts(items, like), sum) {
+      not is_near(items, like, sum, points.numerator, points.denominator)
+    }
+  }
+}
+
+pub proof fn ideal_is_out_of_reach(ideal: Settlement, like: Item, ranking: [Item], items: [Item]) {
+  require is_permutation(ranking, items), is_ranked(ranking), follows(ideal, ranking)
+  require hands_out(ideal, items), reports_its_points(ideal), is_within_total(ideal.first_points)
+  require ideal.split is some(split) and split.item == like, like.first > 0, like.second > 0
+  require has_no_subset(ranking, like, ideal.first_points)
+  claim is_out_of_reach(ideal, items)
+
+  ideal_is_highest(ideal, like, ranking)
+  prove every other: Division {
+    if other.spares(items) { not is_as_good(other, ideal, items) }
+  } by {
+    none_is_as_good(ranking, relisted(other, items, ranking), ideal, like)
+  }
+}
+
+spec fn is_highest(items: [Item], like: Item, first: Int, second: Int, unit: Int) -> Bool {
+  like.second * first + like.first * second == highest(items, like.second, like.first) * unit
+}
+
+proof fn ideal_is_highest(ideal: Settlement, like: Item, ranking: [Item]) {
+  require is_ranked(ranking), follows(ideal, ranking), hands_out(ideal, ranking)
+  require ideal.split is some(split) and split.item == like, like.second > 0
+  claim is_highest(ranking, like, first_receives(ideal), second_receives(ideal), unit_of(ideal))
+
+  cut = ideal.first.size
+  prove ranking[..cut] == ideal.first and ranking[cut..] == [like] + ideal.second
+  prove second_total(ranking[cut..]) == like.second + second_total(ideal.second)
+  cut_is_highest(ranking, ranking, cut, like.second, like.first)
+}
+
+proof fn none_is_as_good(items: [Item], other: Division, ideal: Settlement, like: Item) {
+  require other.spares(items), like.first > 0, like.second > 0
+  require reports_its_points(ideal), is_within_total(ideal.first_points)
+  require is_highest(items, like, first_receives(ideal), second_receives(ideal), unit_of(ideal))
+  require has_no_subset(items, like, ideal.first_points)
+  claim not is_as_good(other, ideal, items)
+
+  if is_as_good(other, ideal, items) {
+    (first, second) = (first_gets(items, other), second_gets(items, other))
+    none_is_higher(items, other, like.second, like.first)
+    as_good_is_equal(items, like, ideal, first, second, other.parts)
+    highest_is_near(items, other, like)
+    sum = whole_sum(items, other, like)
+    whole_sum_can_be_made(items, other, like)
+    nearness_is_by_value(
+      items,
+      like,
+      sum,
+      first,
+      other.parts,
+      first_receives(ideal),
+      unit_of(ideal),
+    )
+    points = ideal.first_points
+    nearness_is_by_value(
+      items,
+      like,
+      sum,
+      first_receives(ideal),
+      unit_of(ideal),
+      points.numerator,
+      points.denominator,
+    )
+    scaling_keeps_order(points_ahead(items, like) + sum, 100, points.denominator)
+    prove 0 <= sum <= 100
+  }
+}
+
+proof fn as_good_is_equal(
+  items: [Item],
+  like: Item,
+  ideal: Settlement,
+  first: Int,
+  second: Int,
+  parts: Int,
+) {
+  require like.first > 0, like.second > 0, parts > 0
+  require is_highest(items, like, first_receives(ideal), second_receives(ideal), unit_of(ideal))
+  require like.second * first + like.first * second
+    <= highest(items, like.second, like.first) * parts
+  require first * unit_of(ideal) >= first_receives(ideal) * parts
+  require second * unit_of(ideal) >= second_receives(ideal) * parts
+  claim is_highest(items, like, first, second, parts)
+  claim first * unit_of(ideal) == first_receives(ideal) * parts
+
+  (p, q, unit) = (like.second, like.first, unit_of(ideal))
+  mul_monotonic(p * first + q * second, highest(items, p, q) * parts, unit)
+  scaling_keeps_order(first * unit, first_receives(ideal) * parts, p)
+  scaling_keeps_order(second * unit, second_receives(ideal) * parts, q)
+}
+
+proof fn nearness_is_by_value(
+  items: [Item],
+  like: Item,
+  sum: Int,
+  a: Int,
+  a_unit: Int,
+  b: Int,
+  b_unit: Int,
+) {
+  require a_unit > 0, b_unit > 0, a * b_unit == b * a_unit, is_near(items, like, sum, a, a_unit)
+  claim is_near(items, like, sum, b, b_unit)
+
+  least = points_ahead(items, like) + sum
+  most = least + adjustable_points(items, like)
+  mul_monotonic(least * a_unit, a, b_unit)
+  mul_monotonic(a, most * a_unit, b_unit)
+  scaling_keeps_order(least * b_unit, b, a_unit)
+  scaling_keeps_order(most * b_unit, b, a_unit)
+}
+
+// What the first party gets from the tied items that can't be divided.
+spec fn whole_sum(items: [Item], division: Division, like: Item) -> Int {
+  decreases items.size
+
+  if items.size == 0 or division.shares.size == 0 { return 0 }
+  whole_sum(items[1..], division.rest(), like)
+    + if division.shares[0] > 0 { whole_amount(items[0], like) } else { 0 }
+}
+
+proof fn whole_sum_can_be_made(items: [Item], division: Division, like: Item) {
+  require division.shares.size == items.size
+  decreases items.size
+  claim can_make(whole_amounts(items, like), whole_sum(items, division, like))
+
+  if items.size > 0 {
+    whole_sum_can_be_made(items[1..], division.rest(), like)
+    prove whole_amounts(items, like)[1..] == whole_amounts(items[1..], like)
+    first_is_optional(whole_amounts(items, like), whole_sum(items[1..], division.rest(), like))
+  }
+}
+
+proof fn highest_is_near(items: [Item], other: Division, like: Item) {
+  require other.spares(items), like.first > 0, like.second > 0
+  require is_highest(items, like, first_gets(items, other), second_gets(items, other), other.parts)
+  decreases items.size
+  claim is_near(items, like, whole_sum(items, other, like), first_gets(items, other), other.parts)
+
+  if items.size > 0 {
+    (item, share, parts) = (items[0], other.shares[0], other.parts)
+    (a, b) = (like.second * item.first, like.first * item.second)
+    none_is_higher(items[1..], other.rest(), like.second, like.first)
+    mix_is_at_most_larger(a, b, share, parts)
+    prove highest(items, like.second, like.first)
+      == max(a, b) + highest(items[1..], like.second, like.first)
+    prove a * share + b * (parts - share) == max(a, b) * parts
+    highest_is_near(items[1..], other.rest(), like)
+    prove points_ahead(items, like)
+      == points_ahead(items[1..], like) + if a > b { item.first } else { 0 }
+    prove adjustable_points(items, like)
+      == adjustable_points(items[1..], like)
+        + if has_same_ratio(item, like) and item.is_divisible { item.first } else { 0 }
+
+    // An item that isn't a toss-up goes whole to the party that it weighs more for.
+    prove (if a > b { share == parts }) and if a < b { share == 0 }
+    mul_monotonic(share, parts, item.first)
+  }
+}
