@@ -277,3 +277,28 @@ pub spec fn second_wants_all_it_gets(settlement: Settlement) -> Bool {
   (every item in settlement.second { item.second > 0 })
     and if settlement.split is some(split) { split.item.second > 0 }
 }
+
+// If the first party took the items that tie with `like` in their listed order, it would reach
+// `points` partway through one that can't be divided.
+pub spec fn splits_indivisible(items: [Item], like: Item, points: Fraction) -> Bool {
+  opaque
+  tied = tied_with(items, like)
+  any at, item in tied {
+    not item.is_divisible
+      and is_partway(points, points_ahead(items, like) + first_total(tied[..at]), item.first)
+  }
+}
+
+pub spec fn is_partway(points: Fraction, start: Int, length: Int) -> Bool {
+  start * points.denominator < points.numerator < (start + length) * points.denominator
+}
+
+// Tied items leave their listed order only if it would split one of them that can't be divided, and
+// only for a match.
+pub spec fn reorders_only_to_spare(resolution: Resolution, ranking: [Item], items: [Item]) -> Bool {
+  every like: Item {
+    tied_with(ranking, like) == tied_with(items, like)
+      or (resolution is :matched(settlement)
+        and splits_indivisible(items, like, settlement.first_points))
+  }
+}

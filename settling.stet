@@ -10,11 +10,12 @@ import ./dispute
 import ./fraction
 import ./proofs/bounds { points_are_within_total }
 import ./proofs/efficiency { curve_is_frontier }
+import ./proofs/regrouping { split_is_partway }
 import ./proofs/unavoidable { ideal_is_out_of_reach }
 import ./ranking { is_ranked }
 import ./rules {
   adds_up, follows, ideal_of, is_frontier, keeps_listed_order, resolves, second_wants_all_it_gets,
-  spans,
+  spans, splits_indivisible,
 }
 import ./settlement
 import ./ties
@@ -90,10 +91,20 @@ fn settle_in_order(order: [Item], entitlements: Entitlements, items: ProofOnly<[
 
   claim if succeeds { follows(ideal_of(result.resolution), result.curve.ranking) }
   claim if succeeds { second_wants_all_it_gets(ideal_of(result.resolution)) }
-  claim if succeeds { is_ranked(result.curve.ranking) }
-  claim if succeeds and result.resolution is :indivisible(choice) { choice.item.first > 0 }
+  claim if succeeds {
+    is_ranked(result.curve.ranking) and keeps_listed_order(result.curve.ranking, order)
+  }
+
+  claim if succeeds and result.resolution is :indivisible(choice) {
+    choice.item.first > 0 and splits_indivisible(order, choice.item, choice.ideal.first_points)
+  }
 
   efficient = curve.curve_of(order)
   proof curve_is_frontier(efficient, items)
-  Outcome { resolution: balance.balance(efficient, entitlements, items), curve: efficient }
+  resolution = balance.balance(efficient, entitlements, items)
+  proof if resolution is :indivisible(choice) {
+    split_is_partway(choice.ideal, choice.item, efficient.ranking, order)
+  }
+
+  Outcome { resolution, curve: efficient }
 }

@@ -3,16 +3,21 @@
 import ./balance { Alternatives }
 import ./dispute { Item, Points, total_points }
 import ./proofs/bounds { is_within_total, rounding_keeps_order }
+import ./proofs/regrouping { are_all_tied, is_regrouping, regrouping_spares, unmoved }
 import ./proofs/subsets { are_nonzero, can_make, makes, next_is_optional, picked }
 import ./proofs/unavoidable { adjustable_points, has_no_subset, is_near, whole_amounts }
 import ./ranking { ranks_before }
-import ./rules { has_same_ratio, points_ahead }
+import ./rules { first_total, has_same_ratio, points_ahead }
 
 // Returns the same items, listed so that ranking them again spares every indivisible one. Returns
 // none if no order does.
 pub fn sparing_order(ranking: [Item], stuck: Alternatives) -> List<Item>? {
   proved require is_within_total(stuck.ideal.first_points)
   claim if result is some(reordered) { is_permutation(reordered, ranking) }
+  claim if result is some(reordered) {
+    is_regrouping(reordered, ranking, stuck.item, stuck.ideal.first_points)
+  }
+
   claim if result is none { has_no_subset(ranking, stuck.item, stuck.ideal.first_points) }
 
   // Amounts are in the first party's points. It needs between `least` and `most` from tied items
@@ -43,6 +48,9 @@ pub fn sparing_order(ranking: [Item], stuck: Alternatives) -> List<Item>? {
   var front = List<Item>(), middle = List<Item>(), back = List<Item>()
   for at, item in ranking {
     invariant is_permutation(front + middle + back, ranking[..at])
+    invariant are_all_tied(front, stuck.item) and are_all_tied(back, stuck.item)
+    invariant first_total(front) == picked(amounts[..at], chosen)
+    invariant middle == unmoved(ranking[..at], stuck.item)
 
     if chosen.has(at) {
       front.push(item)
@@ -53,6 +61,7 @@ pub fn sparing_order(ranking: [Item], stuck: Alternatives) -> List<Item>? {
     }
   }
 
+  proof regrouping_spares(front, back, ranking, stuck.item, ideal)
   front + middle + back
 }
 

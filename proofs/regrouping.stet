@@ -1,0 +1,249 @@
+// Why settling again, with the tied items regrouped, doesn't split one that can't be divided.
+//
+// The second settlement has the same points as the first, so it could only split an item of the
+// same ratio. Ranking keeps those in their new order, which reaches the points among the divisible
+// ones.
+import ../dispute { Item }
+import ../fraction { Fraction }
+import ../ranking { is_ranked, ranks_before }
+import ../rules {
+  first_receives, first_total, follows, hands_out, has_same_ratio, has_value, is_partway,
+  points_ahead, reports_its_points, splits_indivisible, tied_with, unit_of,
+}
+import ../settlement { Settlement }
+import ./stability { ranking_is_transitive }
+import ./unavoidable { adjustable_points, is_near, whole_amount }
+
+// It spares the items that tie with `like`, and leaves every other tie as it was.
+pub spec fn is_regrouping(reordered: [Item], items: [Item], like: Item, points: Fraction) -> Bool {
+  not splits_indivisible(reordered, like, points) and every other: Item {
+    has_same_ratio(other, like) or tied_with(reordered, other) == tied_with(items, other)
+  }
+}
+
+pub spec fn are_all_tied(items: [Item], like: Item) -> Bool {
+  every item in items { has_same_ratio(item, like) }
+}
+
+pub spec fn unmoved(items: [Item], like: Item) -> [Item] {
+  items.filter(item => whole_amount(item, like) == 0)
+}
+
+pub proof fn regrouping_spares(
+  front: [Item],
+  back: [Item],
+  items: [Item],
+  like: Item,
+  points: Fraction,
+) {
+  require is_permutation(front + unmoved(items, like) + back, items)
+  require are_all_tied(front, like), are_all_tied(back, like)
+  require is_near(items, like, first_total(front), points.numerator, points.denominator)
+  claim is_regrouping(front + unmoved(items, like) + back, items, like, points)
+
+  middle = unmoved(items, like)
+  reordered = front + middle + back
+  adjustable = tied_with(middle, like)
+  tied = front + adjustable + back
+  prove tied_with(reordered, like) == tied
+  prove first_total(adjustable) == adjustable_points(items, like)
+  ahead = points_ahead(items, like)
+  prove points_ahead(reordered, like) == ahead
+  prove every at, item in tied {
+    item.is_divisible or not is_partway(points, ahead + first_total(tied[..at]), item.first)
+  } by {
+    stops_in_the_middle(front, adjustable, back, at, ahead, points)
+  }
+
+  prove every other: Item {
+    if not has_same_ratio(other, like) { tied_with(reordered, other) == tied_with(items, other) }
+  } by {
+    other_ties_are_unmoved(items, like, other)
+    none_tie_with_another(front, like, other)
+    none_tie_with_another(back, like, other)
+  }
+}
+
+proof fn stops_in_the_middle(
+  front: [Item],
+  middle: [Item],
+  back: [Item],
+  at: Int,
+  ahead: Int,
+  points: Fraction,
+) {
+  spec all = front + middle + back
+
+  require 0 <= at < all.size
+  require (ahead + first_total(front)) * points.denominator <= points.numerator
+  require points.numerator
+    <= (ahead + first_total(front) + first_total(middle)) * points.denominator
+
+  claim if is_partway(points, ahead + first_total(all[..at]), all[at].first) {
+    middle.has(all[at]) and all[at].first > 0
+  }
+
+  start = ahead + first_total(all[..at])
+  if at < front.size {
+    prove all[..at] == front[..at]
+    mul_monotonic(start + all[at].first, ahead + first_total(front), points.denominator)
+  } else if at >= front.size + middle.size {
+    prove all[..at] == front + middle + back[..at - front.size - middle.size]
+    mul_monotonic(ahead + first_total(front) + first_total(middle), start, points.denominator)
+  }
+}
+
+proof fn ties_rank_alike(a: Item, b: Item, item: Item) {
+  claim if has_same_ratio(a, b) { has_same_ratio(item, a) == has_same_ratio(item, b) }
+  claim if has_same_ratio(a, b) { ranks_before(item, a) == ranks_before(item, b) }
+
+  ranking_is_transitive(item, a, b)
+  ranking_is_transitive(item, b, a)
+  ranking_is_transitive(a, b, item)
+  ranking_is_transitive(b, a, item)
+}
+
+proof fn other_ties_are_unmoved(items: [Item], like: Item, other: Item) {
+  require not has_same_ratio(other, like)
+  decreases items.size
+  claim tied_with(unmoved(items, like), other) == tied_with(items, other)
+
+  if items.last() is some(last) {
+    other_ties_are_unmoved(items[..items.size - 1], like, other)
+    ties_rank_alike(last, like, other)
+  }
+}
+
+proof fn none_tie_with_another(items: [Item], like: Item, other: Item) {
+  require are_all_tied(items, like), not has_same_ratio(other, like)
+  claim tied_with(items, other).size == 0
+
+  prove every item in items { not has_same_ratio(item, other) } by {
+    ties_rank_alike(item, like, other)
+  }
+}
+
+spec fn points_if(counts: Bool, item: Item) -> Int {
+  if counts { item.first } else { 0 }
+}
+
+proof fn totals_by_rank(items: [Item], like: Item) {
+  claim points_ahead(items, like) == items.sum(item => points_if(ranks_before(item, like), item))
+  claim points_ahead(items, like) + first_total(tied_with(items, like))
+    == items.sum(item => points_if(not ranks_before(like, item), item))
+}
+
+proof fn total_before_item(front: [Item], like: Item, back: [Item]) {
+  require every item in front { not ranks_before(like, item) }
+  require every item in back { not ranks_before(item, like) }
+  claim points_ahead(front + [like] + back, like) + first_total(tied_with(front, like))
+    == first_total(front)
+
+  prove points_ahead(front, like) + first_total(tied_with(front, like)) == first_total(front) by {
+    totals_by_rank(front, like)
+  }
+
+  prove points_ahead(back, like) == 0 by { totals_by_rank(back, like) }
+}
+
+// The item that a settlement splits is the one that the listed order stops in.
+pub proof fn split_is_partway(ideal: Settlement, like: Item, ranking: [Item], items: [Item]) {
+  require is_ranked(ranking),
+    follows(ideal, ranking),
+    hands_out(ideal, items),
+    reports_its_points(ideal)
+  require tied_with(ranking, like) == tied_with(items, like)
+  require ideal.split is some(split) and split.item == like, like.first > 0, not like.is_divisible
+  claim splits_indivisible(items, like, ideal.first_points)
+
+  (front, back, points) = (ideal.first, ideal.second, ideal.first_points)
+  prove ranking == front + [like] + back and ranking[front.size] == like
+  prove every item in front { not ranks_before(like, item) }
+  prove every item in back { not ranks_before(item, like) }
+  earlier = tied_with(front, like)
+  prove points_ahead(items, like) + first_total(earlier) == first_total(front) by {
+    total_before_item(front, like, back)
+    prove points_ahead(items, like) == points_ahead(ranking, like)
+  }
+
+  prove is_partway(points, first_total(front), like.first) by {
+    (received, unit) = (first_receives(ideal), unit_of(ideal))
+    partway_is_by_value(points, received, unit, first_total(front), like.first)
+  }
+
+  tied = tied_with(items, like)
+  prove tied == earlier + [like] + tied_with(back, like)
+  prove tied[..earlier.size] == earlier and tied[earlier.size] == like
+}
+
+proof fn partway_is_by_value(points: Fraction, received: Int, unit: Int, start: Int, length: Int) {
+  require unit > 0,
+    has_value(points, received, unit),
+    start * unit < received < (start + length) * unit
+  claim is_partway(points, start, length)
+
+  scaling_keeps_order(start * unit, received, points.denominator)
+  scaling_keeps_order((start + length) * unit, received, points.denominator)
+  scaling_keeps_order(start * points.denominator, points.numerator, unit)
+  scaling_keeps_order((start + length) * points.denominator, points.numerator, unit)
+}
+
+pub proof fn ties_split_alike(items: [Item], a: Item, b: Item, points: Fraction) {
+  require has_same_ratio(a, b), splits_indivisible(items, a, points)
+  claim splits_indivisible(items, b, points)
+
+  prove every item in items {
+    has_same_ratio(item, a) == has_same_ratio(item, b)
+      and ranks_before(item, a) == ranks_before(item, b)
+  } by {
+    ties_rank_alike(a, b, item)
+  }
+
+  totals_by_rank(items, a)
+  totals_by_rank(items, b)
+  prove tied_with(items, a) == tied_with(items, b)
+  prove points_ahead(items, a) == points_ahead(items, b)
+}
+
+proof fn split_is_among_ties(items: [Item], like: Item, points: Fraction) {
+  require splits_indivisible(items, like, points)
+  claim is_partway(points, points_ahead(items, like), first_total(tied_with(items, like)))
+
+  (tied, ahead) = (tied_with(items, like), points_ahead(items, like))
+  prove every at, item in tied {
+    if is_partway(points, ahead + first_total(tied[..at]), item.first) {
+      is_partway(points, ahead, first_total(tied))
+    }
+  } by {
+    start = ahead + first_total(tied[..at])
+    mul_monotonic(ahead, start, points.denominator)
+    mul_monotonic(start + item.first, ahead + first_total(tied), points.denominator)
+  }
+}
+
+// The same points can't fall among the items of two ratios.
+pub proof fn splits_rank_alike(
+  items: [Item],
+  a: Item,
+  reordered: [Item],
+  b: Item,
+  points: Fraction,
+) {
+  require is_permutation(reordered, items)
+  require splits_indivisible(items, a, points), splits_indivisible(reordered, b, points)
+  claim not ranks_before(a, b)
+
+  split_is_among_ties(items, a, points)
+  split_is_among_ties(reordered, b, points)
+  if ranks_before(a, b) {
+    prove every item in items { ranks_before(a, item) or ranks_before(item, b) } by {
+      ranking_is_transitive(a, item, b)
+    }
+
+    totals_by_rank(items, a)
+    totals_by_rank(items, b)
+    prove points_ahead(items, b) == points_ahead(reordered, b)
+    end = points_ahead(items, a) + first_total(tied_with(items, a))
+    mul_monotonic(end, points_ahead(reordered, b), points.denominator)
+  }
+}
