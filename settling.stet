@@ -10,12 +10,11 @@ import ./dispute
 import ./fraction
 import ./proofs/bounds { points_are_within_total }
 import ./proofs/efficiency { curve_is_frontier }
-import ./proofs/regrouping { split_is_partway }
+import ./proofs/regrouping { is_in_order, second_try_matches, split_is_partway }
 import ./proofs/unavoidable { ideal_is_out_of_reach }
-import ./ranking { is_ranked }
 import ./rules {
-  adds_up, follows, ideal_of, is_frontier, keeps_listed_order, resolves, second_wants_all_it_gets,
-  spans, splits_indivisible,
+  adds_up, follows, ideal_of, is_frontier, is_out_of_reach, keeps_listed_order,
+  reorders_only_to_spare, resolves, second_wants_all_it_gets, spans,
 }
 import ./settlement
 import ./ties
@@ -51,13 +50,22 @@ pub fn settle(
 
   claim if succeeds { follows(ideal_of(result.resolution), result.curve.ranking) }
   claim if succeeds { second_wants_all_it_gets(ideal_of(result.resolution)) }
+  claim if succeeds {
+    reorders_only_to_spare(result.resolution, result.curve.ranking, items)
+  }
+
+  claim if succeeds and result.resolution is :indivisible(choice) {
+    is_out_of_reach(choice.ideal, items)
+  }
 
   outcome = settle_in_order(items, entitlements, proof_only(items))
   proof if outcome.resolution is :indivisible(stuck) { points_are_within_total(stuck.ideal, items) }
 
   if outcome.resolution is :indivisible(stuck)
       and ties.sparing_order(outcome.curve.ranking, stuck) is some(reordered) {
-    return settle_in_order(reordered, entitlements, proof_only(items))
+    spared = settle_in_order(reordered, entitlements, proof_only(items))
+    proof second_try_matches(outcome, stuck, items, spared, reordered, entitlements)
+    return spared
   }
 
   proof if outcome.resolution is :indivisible(stuck) {
@@ -91,13 +99,7 @@ fn settle_in_order(order: [Item], entitlements: Entitlements, items: ProofOnly<[
 
   claim if succeeds { follows(ideal_of(result.resolution), result.curve.ranking) }
   claim if succeeds { second_wants_all_it_gets(ideal_of(result.resolution)) }
-  claim if succeeds {
-    is_ranked(result.curve.ranking) and keeps_listed_order(result.curve.ranking, order)
-  }
-
-  claim if succeeds and result.resolution is :indivisible(choice) {
-    choice.item.first > 0 and splits_indivisible(order, choice.item, choice.ideal.first_points)
-  }
+  claim if succeeds { is_in_order(result, order) }
 
   efficient = curve.curve_of(order)
   proof curve_is_frontier(efficient, items)

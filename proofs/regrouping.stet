@@ -3,21 +3,69 @@
 // The second settlement has the same points as the first, so it could only split an item of the
 // same ratio. Ranking keeps those in their new order, which reaches the points among the divisible
 // ones.
-import ../dispute { Item }
+import ../balance { Alternatives }
+import ../dispute { Entitlements, Item }
 import ../fraction { Fraction }
 import ../ranking { is_ranked, ranks_before }
 import ../rules {
-  first_receives, first_total, follows, hands_out, has_same_ratio, has_value, is_partway,
-  points_ahead, reports_its_points, splits_indivisible, tied_with, unit_of,
+  adds_up, first_receives, first_total, follows, hands_out, has_same_ratio, has_value, is_partway,
+  keeps_listed_order, points_ahead, reorders_only_to_spare, reports_its_points, resolves,
+  splits_indivisible, tied_with, unit_of,
 }
 import ../settlement { Settlement }
+import ../settling { Outcome }
 import ./stability { ranking_is_transitive }
 import ./unavoidable { adjustable_points, is_near, whole_amount }
+import ./uniqueness { resolutions_agree }
 
 // It spares the items that tie with `like`, and leaves every other tie as it was.
 pub spec fn is_regrouping(reordered: [Item], items: [Item], like: Item, points: Fraction) -> Bool {
   not splits_indivisible(reordered, like, points) and every other: Item {
     has_same_ratio(other, like) or tied_with(reordered, other) == tied_with(items, other)
+  }
+}
+
+// The outcome breaks ties by `order`, and only asks for a choice where that order splits the item.
+pub spec fn is_in_order(outcome: Outcome, order: [Item]) -> Bool {
+  is_ranked(outcome.curve.ranking)
+    and keeps_listed_order(outcome.curve.ranking, order)
+    and if outcome.resolution is :indivisible(choice) {
+      choice.item.first > 0 and splits_indivisible(order, choice.item, choice.ideal.first_points)
+    }
+}
+
+pub proof fn second_try_matches(
+  listed: Outcome,
+  stuck: Alternatives,
+  items: [Item],
+  spared: Outcome,
+  reordered: [Item],
+  due: Entitlements,
+) {
+  require adds_up(items),
+    resolves(listed.resolution, items, due),
+    resolves(spared.resolution, items, due)
+  require listed.resolution == :indivisible(stuck),
+    is_in_order(listed, items),
+    is_in_order(spared, reordered)
+  require is_permutation(reordered, items)
+  require is_regrouping(reordered, listed.curve.ranking, stuck.item, stuck.ideal.first_points)
+  claim spared.resolution is :matched(_)
+  claim reorders_only_to_spare(spared.resolution, spared.curve.ranking, items)
+
+  points = stuck.ideal.first_points
+  resolutions_agree(listed.resolution, items, spared.resolution, items, due)
+  if spared.resolution is :indivisible(again) {
+    splits_rank_alike(items, stuck.item, reordered, again.item, points)
+    splits_rank_alike(reordered, again.item, items, stuck.item, points)
+    ties_split_alike(reordered, again.item, stuck.item, points)
+  }
+
+  prove spared.resolution is :matched(settlement) and settlement.first_points == points
+  prove every like: Item {
+    if has_same_ratio(like, stuck.item) { splits_indivisible(items, like, points) }
+  } by {
+    ties_split_alike(items, stuck.item, like, points)
   }
 }
 
@@ -188,7 +236,7 @@ proof fn partway_is_by_value(points: Fraction, received: Int, unit: Int, start: 
   scaling_keeps_order((start + length) * points.denominator, points.numerator, unit)
 }
 
-pub proof fn ties_split_alike(items: [Item], a: Item, b: Item, points: Fraction) {
+proof fn ties_split_alike(items: [Item], a: Item, b: Item, points: Fraction) {
   require has_same_ratio(a, b), splits_indivisible(items, a, points)
   claim splits_indivisible(items, b, points)
 
@@ -222,13 +270,7 @@ proof fn split_is_among_ties(items: [Item], like: Item, points: Fraction) {
 }
 
 // The same points can't fall among the items of two ratios.
-pub proof fn splits_rank_alike(
-  items: [Item],
-  a: Item,
-  reordered: [Item],
-  b: Item,
-  points: Fraction,
-) {
+proof fn splits_rank_alike(items: [Item], a: Item, reordered: [Item], b: Item, points: Fraction) {
   require is_permutation(reordered, items)
   require splits_indivisible(items, a, points), splits_indivisible(reordered, b, points)
   claim not ranks_before(a, b)

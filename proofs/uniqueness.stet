@@ -4,7 +4,7 @@ import ../dispute { Entitlements, Item }
 import ../fraction { Fraction }
 import ../rules {
   Division, adds_up, first_receives, has_value, have_same_points, ideal_of, improves_on,
-  is_improvement, is_sound, resolves, second_receives, unit_of,
+  is_improvement, is_sound, matches, resolves, second_receives, unit_of,
 }
 import ../settlement { Settlement }
 import ./bounds { nobody_receives_more_than_total }
@@ -94,6 +94,7 @@ proof fn closest_are_no_trade(
 proof fn ideal_is_unique(a: Settlement, b: Settlement, items: [Item], due: Entitlements) {
   require is_ideal(a, items, due), is_ideal(b, items, due)
   claim a.first_points == b.first_points and a.second_points == b.second_points
+  claim matches(a, due) == matches(b, due)
 
   (a_first, a_second, a_unit) = (first_receives(a), second_receives(a), unit_of(a))
   (b_first, b_second, b_unit) = (first_receives(b), second_receives(b), unit_of(b))
@@ -104,8 +105,18 @@ proof fn ideal_is_unique(a: Settlement, b: Settlement, items: [Item], due: Entit
     closest_are_no_trade(b_first, b_second, b_unit, a_first, a_second, a_unit, due)
   }
 
+  same_points_match_alike(a, b, due)
+  same_points_match_alike(b, a, due)
   same_value_is_equal(a.first_points, a_first, a_unit, b.first_points, b_first, b_unit)
   same_value_is_equal(a.second_points, a_second, a_unit, b.second_points, b_second, b_unit)
+}
+
+proof fn same_points_match_alike(a: Settlement, b: Settlement, due: Entitlements) {
+  require first_receives(a) * unit_of(b) == first_receives(b) * unit_of(a)
+  require second_receives(a) * unit_of(b) == second_receives(b) * unit_of(a)
+  claim if matches(a, due) { matches(b, due) }
+
+  scaling_keeps_order(first_receives(b) * due.second, second_receives(b) * due.first, unit_of(a))
 }
 
 pub proof fn resolutions_agree(
@@ -117,7 +128,7 @@ pub proof fn resolutions_agree(
 ) {
   require adds_up(items), is_permutation(other_order, items)
   require resolves(a, items, due), resolves(b, other_order, due)
-  claim have_same_points(a, b)
+  claim have_same_points(a, b) and (a is :unmatched(_)) == (b is :unmatched(_))
 
   resolution_is_ideal(a, items, due)
   resolution_is_ideal(b, other_order, due)
