@@ -4,11 +4,12 @@ import ./fraction { Fraction }
 import ./proofs/bounds { nobody_gets_more_than_everything }
 import ./proofs/divisions { sharing_everything }
 import ./proofs/divisors { euclid_is_greatest, euclid_scales }
+import ./proofs/unavoidable { same_points_are_in_reach }
 import ./proofs/uniqueness { resolutions_agree, same_value_is_equal }
 import ./rules {
   Division, adds_up, first_gets, first_receives, first_total, have_same_points, ideal_of,
-  improves_on, is_efficient, is_improvement, matches, reports_its_points, resolves, second_gets,
-  second_receives, second_total, unit_of,
+  improves_on, is_efficient, is_improvement, is_out_of_reach, matches, reports_its_points, resolves,
+  second_gets, second_receives, second_total, unit_of,
 }
 import ./settlement { Settlement }
 import ./settling { Resolution, settle }
@@ -49,6 +50,42 @@ pub proof fn order_never_changes_the_points(items: [Item], relisted: [Item], due
     relisted,
     due,
   )
+}
+
+// If the parties are asked to choose, they would be however the items were listed.
+pub proof fn no_order_avoids_the_choice(items: [Item], relisted: [Item], due: Entitlements) {
+  require adds_up(items), is_permutation(relisted, items)
+  claim still_asks(settle(items, due).resolution, settle(relisted, due).resolution)
+
+  choice_remains(
+    settle(items, due).resolution,
+    items,
+    settle(relisted, due).resolution,
+    relisted,
+    due,
+  )
+}
+
+spec fn still_asks(listed: Resolution, other: Resolution) -> Bool {
+  listed is not :indivisible(_) or other is :indivisible(_)
+}
+
+proof fn choice_remains(
+  listed: Resolution,
+  items: [Item],
+  other: Resolution,
+  relisted: [Item],
+  due: Entitlements,
+) {
+  require adds_up(items), is_permutation(relisted, items)
+  require resolves(listed, items, due), resolves(other, relisted, due)
+  require if listed is :indivisible(choice) { is_out_of_reach(choice.ideal, items) }
+  claim still_asks(listed, other)
+
+  resolutions_agree(listed, items, other, relisted, due)
+  if listed is :indivisible(choice) and other is :matched(settlement) {
+    same_points_are_in_reach(choice.ideal, settlement, items)
+  }
 }
 
 pub proof fn fractions_are_in_lowest_terms(fraction: Fraction, factor: Int) {

@@ -13,6 +13,7 @@ pub spec fn division_of(settlement: Settlement, items: [Item]) -> Division {
   claim result.divides(items) and result.parts == unit_of(settlement)
   claim first_gets(items, result) == first_receives(settlement)
   claim second_gets(items, result) == second_receives(settlement)
+  claim result.spares(items) or (settlement.split is some(split) and not split.item.is_divisible)
 
   order = handed_out(settlement)
   (cut, parts) = (settlement.first.size, unit_of(settlement))

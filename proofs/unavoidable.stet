@@ -12,7 +12,7 @@ import ../rules {
 }
 import ../settlement { Settlement }
 import ./bounds { is_within_total }
-import ./divisions { relisted }
+import ./divisions { division_of, relisted }
 import ./efficiency { cut_is_highest, highest, mix_is_at_most_larger, none_is_higher }
 import ./subsets { can_make, first_is_optional }
 
@@ -199,4 +199,24 @@ proof fn highest_is_near(items: [Item], other: Division, like: Item) {
     prove (if a > b { share == parts }) and if a < b { share == 0 }
     mul_monotonic(share, parts, item.first)
   }
+}
+
+pub proof fn same_points_are_in_reach(ideal: Settlement, other: Settlement, items: [Item]) {
+  require reports_its_points(ideal), reports_its_points(other), hands_out(other, items)
+  require ideal.first_points == other.first_points, ideal.second_points == other.second_points
+  require if other.split is some(split) { split.item.is_divisible }
+  claim not is_out_of_reach(ideal, items)
+
+  (unit, parts) = (unit_of(ideal), unit_of(other))
+  values_agree(ideal.first_points, first_receives(ideal), unit, first_receives(other), parts)
+  values_agree(ideal.second_points, second_receives(ideal), unit, second_receives(other), parts)
+  division = division_of(other, items)
+  prove division.spares(items) and is_as_good(division, ideal, items)
+}
+
+proof fn values_agree(points: Fraction, a: Int, a_unit: Int, b: Int, b_unit: Int) {
+  require has_value(points, a, a_unit), has_value(points, b, b_unit)
+  claim a * b_unit == b * a_unit
+
+  scaling_keeps_order(a * b_unit, b * a_unit, points.denominator)
 }
