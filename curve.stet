@@ -2,7 +2,8 @@
 import ./dispute { Item, Points, WrongTotal, check_totals, total_points }
 import ./ranking { is_ranked, rank }
 import ./rules {
-  adds_up, first_total, has_right_points, is_trade, keeps_listed_order, second_total, spans,
+  adds_up, explains, first_total, has_right_points, is_trade, keeps_listed_order, second_total,
+  spans,
 }
 
 // A whole-item division, in which the first party has `ranking[..cut]` and the second has the rest.
@@ -14,6 +15,7 @@ pub data Curve { ranking: List<Item>, corners: List<Corner> }
 
 pub fn curve_of(items: [Item]) -> Curve fails WrongTotal {
   claim succeeds == adds_up(items)
+  claim if fails WrongTotal(refusal) { explains(refusal, items) }
   claim if succeeds { spans(result, items) and is_ranked(result.ranking) }
   claim if succeeds { keeps_listed_order(result.ranking, items) }
   claim if succeeds {

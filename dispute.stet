@@ -1,5 +1,5 @@
 // What the two parties bring to the table.
-import ./rules { adds_up }
+import ./rules { adds_up, explains }
 
 // What each party has to spread over the items.
 pub const total_points = 100
@@ -27,6 +27,7 @@ WrongTotal is Shown {
 // Points aren't rescaled, since a wrong total usually means a forgotten item or a typing mistake.
 pub fn check_totals(items: [Item]) fails WrongTotal {
   claim succeeds == adds_up(items)
+  claim if fails WrongTotal(refusal) { explains(refusal, items) }
 
   first = items.sum(item => item.first)
   second = items.sum(item => item.second)

@@ -2,7 +2,7 @@
 // the code that it judges.
 import ./balance { Alternatives, Resolution }
 import ./curve { Corner, Curve }
-import ./dispute { Entitlements, Item }
+import ./dispute { Entitlements, Item, WrongTotal }
 import ./fraction { Fraction }
 import ./settlement { Settlement }
 
@@ -11,6 +11,14 @@ pub spec fn second_total(items: [Item]) -> Int { items.sum(item => item.second) 
 
 pub spec fn adds_up(items: [Item]) -> Bool {
   first_total(items) == 100 and second_total(items) == 100
+}
+
+// It names a party whose points don't add up to a hundred, and what they do add up to.
+pub spec fn explains(refusal: WrongTotal, items: [Item]) -> Bool {
+  refusal.total != 100 and match refusal.party {
+    :first => refusal.total == first_total(items)
+    :second => refusal.total == second_total(items)
+  }
 }
 
 // The curve has the same items, and goes one item at a time from where the second party has all of

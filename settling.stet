@@ -13,7 +13,7 @@ import ./proofs/efficiency { curve_is_frontier }
 import ./proofs/regrouping { is_in_order, second_try_matches, split_is_partway }
 import ./proofs/unavoidable { ideal_is_out_of_reach }
 import ./rules {
-  adds_up, follows, ideal_of, is_frontier, is_out_of_reach, keeps_listed_order,
+  adds_up, explains, follows, ideal_of, is_frontier, is_out_of_reach, keeps_listed_order,
   reorders_only_to_spare, resolves, second_wants_all_it_gets, spans,
 }
 import ./settlement
@@ -43,6 +43,7 @@ pub fn settle(
 ) -> Outcome fails WrongTotal {
   claim terminates
   claim succeeds == adds_up(items)
+  claim if fails WrongTotal(refusal) { explains(refusal, items) }
   claim if succeeds { resolves(result.resolution, items, entitlements) }
   claim if succeeds {
     spans(result.curve, items) and is_frontier(result.curve, items)
@@ -79,6 +80,7 @@ pub fn settle(
 pub fn trade_offs(items: [Item]) -> Curve fails WrongTotal {
   claim terminates
   claim succeeds == adds_up(items)
+  claim if fails WrongTotal(refusal) { explains(refusal, items) }
   claim if succeeds { spans(result, items) and is_frontier(result, items) }
   claim if succeeds { keeps_listed_order(result.ranking, items) }
 
@@ -92,6 +94,7 @@ fn settle_in_order(order: [Item], entitlements: Entitlements, items: ProofOnly<[
     fails WrongTotal {
   proved require is_permutation(order, items)
   claim succeeds == adds_up(items)
+  claim if fails WrongTotal(refusal) { explains(refusal, items) }
   claim if succeeds { resolves(result.resolution, items, entitlements) }
   claim if succeeds {
     spans(result.curve, items) and is_frontier(result.curve, items)
