@@ -45,6 +45,17 @@ pub spec fn is_trade(from: Corner, to: Corner) -> Bool {
     and to.second_points < from.second_points
 }
 
+// The ratio of the first party's points to the second's never rises along the ranking, which starts
+// with the items that the second party doesn't want.
+pub spec fn is_in_ratio_order(ranking: [Item]) -> Bool {
+  every at, later in ranking {
+    every earlier in ranking[..at] {
+      earlier.first * later.second >= later.first * earlier.second
+        and (earlier.second == 0 or later.second > 0)
+    }
+  }
+}
+
 // All items that the second party doesn't want count as having one ratio, even 0 / 0.
 pub spec fn has_same_ratio(a: Item, b: Item) -> Bool {
   a.first * b.second == b.first * a.second and (a.second == 0) == (b.second == 0)

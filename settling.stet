@@ -13,8 +13,8 @@ import ./proofs/efficiency { curve_is_frontier }
 import ./proofs/regrouping { is_in_order, second_try_matches, split_is_partway }
 import ./proofs/unavoidable { ideal_is_out_of_reach }
 import ./rules {
-  adds_up, explains, follows, ideal_of, is_frontier, is_out_of_reach, keeps_listed_order,
-  reorders_only_to_spare, resolves, second_wants_all_it_gets, spans,
+  adds_up, explains, follows, ideal_of, is_frontier, is_in_ratio_order, is_out_of_reach,
+  keeps_listed_order, reorders_only_to_spare, resolves, second_wants_all_it_gets, spans,
 }
 import ./settlement
 import ./ties
@@ -49,6 +49,7 @@ pub fn settle(
     spans(result.curve, items) and is_frontier(result.curve, items)
   }
 
+  claim if succeeds { is_in_ratio_order(result.curve.ranking) }
   claim if succeeds { follows(ideal_of(result.resolution), result.curve.ranking) }
   claim if succeeds { second_wants_all_it_gets(ideal_of(result.resolution)) }
   claim if succeeds {
@@ -82,6 +83,7 @@ pub fn trade_offs(items: [Item]) -> Curve fails WrongTotal {
   claim succeeds == adds_up(items)
   claim if fails WrongTotal(refusal) { explains(refusal, items) }
   claim if succeeds { spans(result, items) and is_frontier(result, items) }
+  claim if succeeds { is_in_ratio_order(result.ranking) }
   claim if succeeds { keeps_listed_order(result.ranking, items) }
 
   efficient = curve.curve_of(items)
