@@ -1,4 +1,4 @@
-import settling { Entitlements, Item, WrongTotal, settle }
+import settling { Entitlement, Entitlements, Item, Points, WrongTotal, settle }
 import ./disputes { divorce, indivisible, item, summary }
 
 fn settled(items: [Item], first: Int = 1, second: Int = 1) -> Text {
@@ -77,3 +77,10 @@ test "it doesn't matter that an item can't be divided, if it needn't be" {
 }
 
 expect settle([item("van", 100, 99)]) fails WrongTotal { party: :second, total: 99 }
+
+test "points run from 0 to 100, and entitlements are positive" {
+  expect Points.of(each(0, 100)) is not none
+  expect Points.of(each(-1, 101)) is none
+  expect Entitlement.of(each(1, Int.max_value())) is not none
+  expect Entitlement.of(each(0, -1)) is none
+}

@@ -1,5 +1,5 @@
-import settling { Entitlements, Item, settle }
-import ./disputes { Draft, Drafts, dispute_of, indivisible, item, summary }
+import settling { Entitlements, Item, settle, trade_offs }
+import ./disputes { Draft, Drafts, dispute_of, indivisible, item, names, summary }
 
 fn matched(items: [Item], first: Int = 1, second: Int = 1) -> Text? {
   resolution = settle(items, Entitlements { first, second }).resolution
@@ -43,6 +43,27 @@ test "a tied item that's a fraction of a point too large is passed over" {
   lots = [34, 30, 26].map(points => indivisible("lot {points}", points, points))
   expect matched(lots + [item("cash", 10, 10)], 1, 2)
     == "lot 30 + 1/3 cash = 100/3 | lot 34 + lot 26 + 2/3 cash = 200/3"
+}
+
+test "only the tie that's in the way is reordered, and only by settle" {
+  items = [
+    indivisible("sign", 10, 5),
+    item("tools", 10, 5),
+    indivisible("van", 40, 45),
+    item("stock", 40, 45),
+  ]
+
+  expect names(settle(items).curve.ranking) == ["sign", "tools", "stock", "van"]
+  expect names(trade_offs(items).ranking) == ["sign", "tools", "van", "stock"]
+}
+
+test "if every order would split a tied item, the alternatives follow the listed order" {
+  items = [20, 45, 35].map(points => indivisible("lot {points}", points, points))
+  outcome = settle(items)
+  :indivisible(choice) = outcome.resolution else panic("a lot was divided")
+  expect summary(choice.to_first) == "lot 20 + lot 45 = 65 | lot 35 = 35"
+  expect summary(choice.to_second) == "lot 20 = 20 | lot 45 + lot 35 = 80"
+  expect outcome.curve == trade_offs(items)
 }
 
 // Whether some division that splits at most one item, a divisible one, gives exactly these points.
