@@ -45,6 +45,8 @@ pub fn balance(curve: Curve, entitlements: Entitlements, items: ProofOnly<[Item]
   shortfall = -lead(before, entitlements)
   portion = fraction.reduced(shortfall, shortfall + excess)
   proof moves_one_item(ranking, before, after)
+
+  // The point at that portion is in the right ratio, and is as efficient as the corners beside it.
   proof split_matches(before, after, entitlements, portion)
   proof split_is_efficient(items, ranking, before, after, portion)
 

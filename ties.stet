@@ -90,10 +90,6 @@ fn subset_between(amounts: [Points], least: Int, most: Int) -> List<Int>? {
       if can_make(amounts[..at], sum) { subsets.has(sum) }
     }
 
-    prove every sum, positions in subsets { makes(amounts[..at + 1], positions, sum) } by {
-      next_is_optional(amounts, at, positions, sum)
-    }
-
     if amount == 0 { continue }
     spec known = subsets
     entries = subsets.entry_list()

@@ -6,7 +6,6 @@ import ../rules {
   second_total, unit_of,
 }
 import ../settlement { Settlement }
-import ./divisors { euclid_is_greatest }
 
 pub spec fn is_within_total(points: Fraction) -> Bool {
   points.numerator <= total_points * points.denominator
@@ -33,7 +32,6 @@ pub proof fn nobody_receives_more_than_total(settlement: Settlement, items: [Ite
     nobody_gets_more_than_everything(settlement.first + [split.item], settlement.second, items)
     prove first_total(settlement.first) + split.item.first <= 100
     nobody_gets_more_than_everything(settlement.first, [split.item] + settlement.second, items)
-    prove second_total(settlement.second) + split.item.second <= 100
   }
 }
 
@@ -48,10 +46,4 @@ pub proof fn rounding_keeps_order(points: Fraction, whole: Int) {
   spec up = if points.denominator == 1 { down } else { down + 1 }
   claim (whole * points.denominator <= points.numerator) == (whole <= down)
   claim (points.numerator <= whole * points.denominator) == (up <= whole)
-
-  if points.numerator % points.denominator == 0 {
-    euclid_is_greatest(points.numerator, points.denominator, points.denominator)
-  }
-
-  scaling_keeps_order(whole, down, points.denominator)
 }

@@ -109,7 +109,5 @@ proof fn removing_an_item(items: [Item], division: Division, at: Int) {
     removing_an_item(items[1..], division.rest(), at - 1)
     prove items.without(at)[1..] == items[1..].without(at - 1)
     prove without(division, at).rest() == without(division.rest(), at - 1)
-  } else {
-    prove items.without(at) == items[1..] and without(division, at) == division.rest()
   }
 }

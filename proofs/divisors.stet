@@ -19,10 +19,7 @@ pub proof fn euclid_scales(a: Int, b: Int, factor: Int) {
   decreases b
   claim euclid(a * factor, b * factor) == euclid(a, b) * factor
 
-  if b > 0 {
-    division_is_unique(a * factor, b * factor, a / b, a % b * factor)
-    euclid_scales(b, a % b, factor)
-  }
+  if b > 0 { euclid_scales(b, a % b, factor) }
 }
 
 pub proof fn euclid_is_greatest(a: Int, b: Int, divisor: Int) {
@@ -30,7 +27,6 @@ pub proof fn euclid_is_greatest(a: Int, b: Int, divisor: Int) {
   claim divisor <= euclid(a, b)
 
   euclid_scales(a / divisor, b / divisor, divisor)
-  euclid_divides(a / divisor, b / divisor)
 }
 
 pub proof fn euclid_of_difference(a: Int, b: Int) {
@@ -39,6 +35,5 @@ pub proof fn euclid_of_difference(a: Int, b: Int) {
 
   divisor = euclid(b - a, b)
   euclid_divides(b - a, b)
-  division_is_unique(a, divisor, b / divisor - (b - a) / divisor, 0)
   euclid_is_greatest(a, b, divisor)
 }

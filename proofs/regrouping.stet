@@ -61,7 +61,6 @@ pub proof fn second_try_matches(
     ties_split_alike(reordered, again.item, stuck.item, points)
   }
 
-  prove spared.resolution is :matched(settlement) and settlement.first_points == points
   prove every like: Item {
     if has_same_ratio(like, stuck.item) { splits_indivisible(items, like, points) }
   } by {
@@ -133,22 +132,13 @@ proof fn stops_in_the_middle(
 
   start = ahead + first_total(all[..at])
   if at < front.size {
-    prove all[..at] == front[..at]
     mul_monotonic(start + all[at].first, ahead + first_total(front), points.denominator)
-  } else if at >= front.size + middle.size {
-    prove all[..at] == front + middle + back[..at - front.size - middle.size]
-    mul_monotonic(ahead + first_total(front) + first_total(middle), start, points.denominator)
   }
 }
 
 proof fn ties_rank_alike(a: Item, b: Item, item: Item) {
   claim if has_same_ratio(a, b) { has_same_ratio(item, a) == has_same_ratio(item, b) }
   claim if has_same_ratio(a, b) { ranks_before(item, a) == ranks_before(item, b) }
-
-  ranking_is_transitive(item, a, b)
-  ranking_is_transitive(item, b, a)
-  ranking_is_transitive(a, b, item)
-  ranking_is_transitive(b, a, item)
 }
 
 proof fn other_ties_are_unmoved(items: [Item], like: Item, other: Item) {
@@ -156,19 +146,12 @@ proof fn other_ties_are_unmoved(items: [Item], like: Item, other: Item) {
   decreases items.size
   claim tied_with(unmoved(items, like), other) == tied_with(items, other)
 
-  if items.last() is some(last) {
-    other_ties_are_unmoved(items[..items.size - 1], like, other)
-    ties_rank_alike(last, like, other)
-  }
+  if items.size > 0 { other_ties_are_unmoved(items[..items.size - 1], like, other) }
 }
 
 proof fn none_tie_with_another(items: [Item], like: Item, other: Item) {
   require are_all_tied(items, like), not has_same_ratio(other, like)
   claim tied_with(items, other).size == 0
-
-  prove every item in items { not has_same_ratio(item, other) } by {
-    ties_rank_alike(item, like, other)
-  }
 }
 
 spec fn points_if(counts: Bool, item: Item) -> Int {
@@ -187,11 +170,9 @@ proof fn total_before_item(front: [Item], like: Item, back: [Item]) {
   claim points_ahead(front + [like] + back, like) + first_total(tied_with(front, like))
     == first_total(front)
 
-  prove points_ahead(front, like) + first_total(tied_with(front, like)) == first_total(front) by {
-    totals_by_rank(front, like)
-  }
+  prove points_ahead(front, like) + first_total(tied_with(front, like)) == first_total(front)
 
-  prove points_ahead(back, like) == 0 by { totals_by_rank(back, like) }
+  prove points_ahead(back, like) == 0
 }
 
 // The item that a settlement splits is the one that the listed order stops in.
@@ -206,8 +187,6 @@ pub proof fn split_is_partway(ideal: Settlement, like: Item, ranking: [Item], it
 
   (front, back, points) = (ideal.first, ideal.second, ideal.first_points)
   prove ranking == front + [like] + back and ranking[front.size] == like
-  prove every item in front { not ranks_before(like, item) }
-  prove every item in back { not ranks_before(item, like) }
   earlier = tied_with(front, like)
   prove points_ahead(items, like) + first_total(earlier) == first_total(front) by {
     total_before_item(front, like, back)
@@ -220,7 +199,6 @@ pub proof fn split_is_partway(ideal: Settlement, like: Item, ranking: [Item], it
   }
 
   tied = tied_with(items, like)
-  prove tied == earlier + [like] + tied_with(back, like)
   prove tied[..earlier.size] == earlier and tied[earlier.size] == like
 }
 
@@ -229,11 +207,6 @@ proof fn partway_is_by_value(points: Fraction, received: Int, unit: Int, start: 
     has_value(points, received, unit),
     start * unit < received < (start + length) * unit
   claim is_partway(points, start, length)
-
-  scaling_keeps_order(start * unit, received, points.denominator)
-  scaling_keeps_order((start + length) * unit, received, points.denominator)
-  scaling_keeps_order(start * points.denominator, points.numerator, unit)
-  scaling_keeps_order((start + length) * points.denominator, points.numerator, unit)
 }
 
 proof fn ties_split_alike(items: [Item], a: Item, b: Item, points: Fraction) {
@@ -256,17 +229,6 @@ proof fn ties_split_alike(items: [Item], a: Item, b: Item, points: Fraction) {
 proof fn split_is_among_ties(items: [Item], like: Item, points: Fraction) {
   require splits_indivisible(items, like, points)
   claim is_partway(points, points_ahead(items, like), first_total(tied_with(items, like)))
-
-  (tied, ahead) = (tied_with(items, like), points_ahead(items, like))
-  prove every at, item in tied {
-    if is_partway(points, ahead + first_total(tied[..at]), item.first) {
-      is_partway(points, ahead, first_total(tied))
-    }
-  } by {
-    start = ahead + first_total(tied[..at])
-    mul_monotonic(ahead, start, points.denominator)
-    mul_monotonic(start + item.first, ahead + first_total(tied), points.denominator)
-  }
 }
 
 // The same points can't fall among the items of two ratios.

@@ -58,14 +58,7 @@ proof fn insertion_ranks(items: [Item]) {
   decreases items.size
   claim is_ranked(by_insertion(items))
 
-  if items.last() is some(last) {
-    insertion_ranks(items[..items.size - 1])
-    ranking = by_insertion(items[..items.size - 1])
-    at = slot(ranking, last)
-    prove every earlier in 0..at { not ranks_before(last, ranking[earlier]) } by {
-      ranking_is_transitive(last, ranking[at - 1], ranking[earlier])
-    }
-  }
+  if items.size > 0 { insertion_ranks(items[..items.size - 1]) }
 }
 
 proof fn insertion_gathers(items: [Item]) {
@@ -96,14 +89,9 @@ proof fn insertion_keeps_ties(items: [Item], like: Item) {
     ranking = by_insertion(items[..items.size - 1])
     at = slot(ranking, last)
     if has_same_ratio(last, like) {
-      prove every item in ranking[at..] { not has_same_ratio(item, like) } by {
-        ranking_is_transitive(last, like, item)
-      }
+      prove every item in ranking[at..] { not has_same_ratio(item, like) }
 
       prove tied_with(ranking[at..], like).size == 0
     }
-
-    prove tied_with(ranking, like)
-      == tied_with(ranking[..at], like) + tied_with(ranking[at..], like)
   }
 }

@@ -30,13 +30,6 @@ pub proof fn next_is_optional(amounts: [Points], at: Int, positions: [Int], sum:
   claim if amounts[at] > 0 {
     makes(amounts[..at + 1], positions + [at], sum + amounts[at])
   }
-
-  later_position_adds_nothing(amounts[..at], positions, at)
-}
-
-proof fn later_position_adds_nothing(amounts: [Points], positions: [Int], at: Int) {
-  require at >= amounts.size
-  claim picked(amounts, positions + [at]) == picked(amounts, positions)
 }
 
 pub proof fn first_is_optional(amounts: [Points], sum: Int) {
@@ -46,7 +39,6 @@ pub proof fn first_is_optional(amounts: [Points], sum: Int) {
 
   if amounts.size > 1 {
     (earlier, last) = (amounts[..amounts.size - 1], amounts[amounts.size - 1])
-    prove amounts[1..][..amounts.size - 2] == earlier[1..]
     first_is_optional(earlier, if can_make(earlier[1..], sum) { sum } else { sum - last })
   }
 }

@@ -68,7 +68,6 @@ proof fn ideal_is_highest(ideal: Settlement, like: Item, ranking: [Item]) {
 
   cut = ideal.first.size
   prove ranking[..cut] == ideal.first and ranking[cut..] == [like] + ideal.second
-  prove second_total(ranking[cut..]) == like.second + second_total(ideal.second)
   cut_is_highest(ranking, ranking, cut, like.second, like.first)
 }
 
@@ -106,7 +105,6 @@ proof fn none_is_as_good(items: [Item], other: Division, ideal: Settlement, like
       points.denominator,
     )
     scaling_keeps_order(points_ahead(items, like) + sum, 100, points.denominator)
-    prove 0 <= sum <= 100
   }
 }
 
@@ -128,9 +126,7 @@ proof fn as_good_is_equal(
   claim first * unit_of(ideal) == first_receives(ideal) * parts
 
   (p, q, unit) = (like.second, like.first, unit_of(ideal))
-  mul_monotonic(p * first + q * second, highest(items, p, q) * parts, unit)
   scaling_keeps_order(first * unit, first_receives(ideal) * parts, p)
-  scaling_keeps_order(second * unit, second_receives(ideal) * parts, q)
 }
 
 proof fn nearness_is_by_value(
@@ -146,11 +142,7 @@ proof fn nearness_is_by_value(
   claim is_near(items, like, sum, b, b_unit)
 
   least = points_ahead(items, like) + sum
-  most = least + adjustable_points(items, like)
   mul_monotonic(least * a_unit, a, b_unit)
-  mul_monotonic(a, most * a_unit, b_unit)
-  scaling_keeps_order(least * b_unit, b, a_unit)
-  scaling_keeps_order(most * b_unit, b, a_unit)
 }
 
 // What the first party gets from the tied items that can't be divided.
@@ -169,7 +161,6 @@ proof fn whole_sum_can_be_made(items: [Item], division: Division, like: Item) {
 
   if items.size > 0 {
     whole_sum_can_be_made(items[1..], division.rest(), like)
-    prove whole_amounts(items, like)[1..] == whole_amounts(items[1..], like)
     first_is_optional(whole_amounts(items, like), whole_sum(items[1..], division.rest(), like))
   }
 }
@@ -217,6 +208,4 @@ pub proof fn same_points_are_in_reach(ideal: Settlement, other: Settlement, item
 proof fn values_agree(points: Fraction, a: Int, a_unit: Int, b: Int, b_unit: Int) {
   require has_value(points, a, a_unit), has_value(points, b, b_unit)
   claim a * b_unit == b * a_unit
-
-  scaling_keeps_order(a * b_unit, b * a_unit, points.denominator)
 }

@@ -78,17 +78,6 @@ proof fn closest_are_no_trade(
 ) {
   require is_closest(a_first, a_second, a_unit, due), is_closest(b_first, b_second, b_unit, due)
   claim a_first * b_unit <= b_first * a_unit or a_second * b_unit >= b_second * a_unit
-
-  if b_first == 100 * b_unit {
-    mul_monotonic(a_first, 100 * a_unit, b_unit)
-  } else if a_second == 100 * a_unit {
-    mul_monotonic(b_second, 100 * b_unit, a_unit)
-  } else {
-    mul_monotonic(a_first * due.second, a_second * due.first, b_unit)
-    mul_monotonic(b_second * due.first, b_first * due.second, a_unit)
-    scaling_keeps_order(a_first * b_unit, b_first * a_unit, due.second)
-    scaling_keeps_order(a_second * b_unit, b_second * a_unit, due.first)
-  }
 }
 
 proof fn ideal_is_unique(a: Settlement, b: Settlement, items: [Item], due: Entitlements) {
@@ -102,11 +91,12 @@ proof fn ideal_is_unique(a: Settlement, b: Settlement, items: [Item], due: Entit
     is_no_better(a, b, items)
     is_no_better(b, a, items)
     closest_are_no_trade(a_first, a_second, a_unit, b_first, b_second, b_unit, due)
+
+    // Nor can the second party gain while the first loses.
     closest_are_no_trade(b_first, b_second, b_unit, a_first, a_second, a_unit, due)
   }
 
   same_points_match_alike(a, b, due)
-  same_points_match_alike(b, a, due)
   same_value_is_equal(a.first_points, a_first, a_unit, b.first_points, b_first, b_unit)
   same_value_is_equal(a.second_points, a_second, a_unit, b.second_points, b_second, b_unit)
 }
@@ -115,8 +105,6 @@ proof fn same_points_match_alike(a: Settlement, b: Settlement, due: Entitlements
   require first_receives(a) * unit_of(b) == first_receives(b) * unit_of(a)
   require second_receives(a) * unit_of(b) == second_receives(b) * unit_of(a)
   claim if matches(a, due) { matches(b, due) }
-
-  scaling_keeps_order(first_receives(b) * due.second, second_receives(b) * due.first, unit_of(a))
 }
 
 pub proof fn resolutions_agree(
@@ -130,6 +118,7 @@ pub proof fn resolutions_agree(
   require resolves(a, items, due), resolves(b, other_order, due)
   claim have_same_points(a, b) and (a is :unmatched(_)) == (b is :unmatched(_))
 
+  // Both are ideal for the same items, and there is only one ideal pair of points.
   resolution_is_ideal(a, items, due)
   resolution_is_ideal(b, other_order, due)
   soundness_ignores_order(ideal_of(b), other_order, items)
