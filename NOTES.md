@@ -8,6 +8,9 @@
 - **Are points whole numbers?** SPEC.md doesn't say. They are here.
 - **Who gets an item that neither party gave a point to?** It makes no difference to the points, so
   it isn't refused. It goes whole to the first party.
+- **Should the two alternatives be the closest ones to the ideal?** When indivisible items tie, they
+  follow the listed order, so whoever writes the list has a say. Lots that both value at 20, 45 and 35
+  offer the first party 65 or 20 points, but listed as 45, 20 and 35, they offer 65 or 45.
 
 ## Rules that must always hold
 1. Every item is handed out exactly once. At most one is split, and its portions add up to exactly one.
@@ -18,6 +21,10 @@
 5. The curve has all the efficient trade-offs, and nothing else.
 6. An item that can't be divided is never settled by splitting it. We're shown the settlement on each
    side of it.
+7. We're only asked to choose between those two if no order of tied items avoids the split.
+8. The settlement and its curve share one order of the items.
+9. The order of the list never changes the points of a settlement that's reached, or of the ideal one.
+10. Fractions are in lowest terms, so equal points are `==`.
 
 ## Other rules
 - Of items whose valuations are in the same ratio, those listed earlier go to the first party. If that

@@ -68,13 +68,28 @@ These hold for any items and entitlements. rules.stet and proved.stet state them
   item can't be divided, this is true of `choice.ideal`, and not of the alternatives.
 - The curve runs from where the second party has 100 points to where the first has. Each corner is
   efficient and shows the right points, and no division lies beyond the line between two corners.
+- The ranking runs from the highest ratio of the first party's points to the second's, to the lowest.
+  The settlement follows the curve that comes with it: the first party has the start of the ranking,
+  the second has its end, and a split item is between them.
+- The second party gets no part of an item that it gave no points to, so one that nobody wants goes
+  whole to the first.
+- `:indivisible` comes back only when it can't be avoided. Every division that leaves the indivisible
+  items whole gives one party less than `choice.ideal`, and every other order of the list is
+  `:indivisible` too.
+- Items with the same ratio keep their listed order in `trade_offs`. `settle` reorders them only if
+  their listed order would split one of them that can't be divided, and then returns `:matched`.
+- The order of the list never changes anybody's points. When the split item can't be divided, this is
+  true of `choice.ideal`. The alternatives can depend on the order of tied items.
 - Every `Fraction` is in lowest terms, and two are `==` exactly when they have the same value. So with
-  equal entitlements, `first_points == second_points`.
+  equal entitlements, `first_points == second_points` in a `:matched` settlement or `choice.ideal`.
 - `settle` and `trade_offs` always finish, never panic, and fail exactly when a total isn't 100.
+  `WrongTotal` names a party whose total is wrong, and that total.
 
 ## What's only tested
 - The points agree with a plain version that moves items across one at a time.
-- Ties follow the listed order, and you're only asked to choose when no order of tied items avoids it.
-- Fractions print properly. `WrongTotal` names the right party and total.
+- Which order `settle` picks, when several would spare an item that can't be divided.
+- Entitlements are equal if you leave them out, and an item can be divided unless you say otherwise.
+- How a `Fraction` or a `WrongTotal` prints, and `to_float()`.
+- If both totals are wrong, `WrongTotal` names the first party.
 
 The ranges of points and entitlements are checked as your program builds an `Item` or `Entitlements`.
