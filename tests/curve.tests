@@ -26,6 +26,8 @@ test "points that don't add up to a hundred are refused" {
   expect trade_offs([item("van", 99, 100)]) fails WrongTotal { party: :first, total: 99 }
   too_many = [item("van", 50, 100), item("kiln", 50, 1)]
   expect trade_offs(too_many) fails WrongTotal { party: :second, total: 101 }
+  expect "{WrongTotal { party: :first, total: 99 }}"
+    == "the first party's points add up to 99, and must add up to 100"
   expect "{WrongTotal { party: :second, total: 101 }}"
     == "the second party's points add up to 101, and must add up to 100"
 }
