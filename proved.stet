@@ -12,7 +12,17 @@ import ./rules {
   second_gets, second_receives, second_total, unit_of,
 }
 import ./settlement { Settlement }
-import ./settling { Resolution, settle }
+import ./settling { Resolution, settle, trade_offs }
+
+// The claims on `settle` and `trade_offs` only cover calls that pass their `require`s. This shows
+// that every call does, so that no list or entitlements can be turned away with a panic.
+pub fn only_wrong_totals_are_refused(items: [Item], due: Entitlements) {
+  claim never panics
+  claim succeeds == adds_up(items)
+
+  _ = trade_offs(items) catch _ {}
+  _ = settle(items, due)
+}
 
 // Nobody does worse than by taking their entitlement's share of every item.
 spec fn gives_fair_shares(settlement: Settlement, due: Entitlements) -> Bool {
