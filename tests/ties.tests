@@ -6,6 +6,11 @@ fn matched(items: [Item], first: Int = 1, second: Int = 1) -> Text? {
   if resolution is :matched(settlement) { summary(settlement) } else { none }
 }
 
+fn alternatives(items: [Item]) -> Text? {
+  :indivisible(choice) = settle(items).resolution else return none
+  "{summary(choice.to_first)}, or {summary(choice.to_second)}"
+}
+
 test "of tied items, those listed earlier go to the first party" {
   expect matched([item("van", 45, 45), item("kiln", 45, 45), item("cash", 10, 10)])
     == "van + 1/9 kiln = 50 | cash + 8/9 kiln = 50"
@@ -64,6 +69,12 @@ test "if every order would split a tied item, the alternatives follow the listed
   expect summary(choice.to_first) == "lot 20 + lot 45 = 65 | lot 35 = 35"
   expect summary(choice.to_second) == "lot 20 = 20 | lot 45 + lot 35 = 80"
   expect outcome.curve == trade_offs(items)
+}
+
+test "the listed order of tied items can decide which party might get nothing" {
+  (van, sign) = (indivisible("van", 90, 90), indivisible("sign", 10, 10))
+  expect alternatives([van, sign]) == "van = 90 | sign = 10, or  = 0 | van + sign = 100"
+  expect alternatives([sign, van]) == "sign + van = 100 |  = 0, or sign = 10 | van = 90"
 }
 
 // Whether some division that splits at most one item, a divisible one, gives exactly these points.
