@@ -44,7 +44,7 @@ which `stet run demo/main.stet` runs.
 |-|-|
 | `:matched(settlement)` | The parties' points are exactly in the ratio of their entitlements. |
 | `:unmatched(settlement)` | One party has all 100 of its points and is still short. Moving more would only hurt the other. |
-| `:indivisible(choice)` | A match would split `choice.item`, which can't be divided. `choice.to_first` and `choice.to_second` are the whole-item settlements on either side of `choice.ideal`. |
+| `:indivisible(choice)` | An efficient match would split `choice.item`, which can't be divided. `choice.to_first` and `choice.to_second` are the whole-item settlements on either side of `choice.ideal`. |
 
 A `Settlement` has the items that `first` and `second` get whole, the `split` item if there is one,
 and `first_points` and `second_points`. Portions and points are exact `Fraction`s, which print as
@@ -52,7 +52,8 @@ and `first_points` and `second_points`. Portions and points are exact `Fraction`
 
 A `Curve` has the items in a `ranking`, and `corners` from the second party's best to the first's. At
 a corner the first party has `ranking[..cut]` and the second has the rest, for `first_points` and
-`second_points`. Splitting the item between two corners gives the straight line that joins them.
+`second_points`. Splitting the item between two corners gives the straight line that joins them. The
+curve treats every item as divisible, and shows only one order of items with the same ratio.
 
 NOTES.md says how ties are broken, and who gets an item that nobody wants.
 
@@ -67,19 +68,20 @@ These hold for any items and entitlements. rules.stet and proved.stet state them
   With any entitlements, each receives at least its entitlement's share of 100 points. When the split
   item can't be divided, this is true of `choice.ideal`, and not of the alternatives.
 - The curve runs from where the second party has 100 points to where the first has. Each corner is
-  efficient and shows the right points, and no division lies beyond the line between two corners.
+  efficient and shows the right points, and no division lies beyond the line between two neighboring
+  corners.
 - The ranking runs from the highest ratio of the first party's points to the second's, to the lowest.
   The settlement follows the curve that comes with it: the first party has the start of the ranking,
   the second has its end, and a split item is between them.
 - The second party gets no part of an item that it gave no points to, so one that nobody wants goes
   whole to the first.
-- `:indivisible` comes back only when it can't be avoided. Every division that leaves the indivisible
-  items whole gives one party less than `choice.ideal`, and every other order of the list is
-  `:indivisible` too.
+- `:indivisible` comes back only when the ideal can't be reached. Every division that leaves the
+  indivisible items whole gives one party less than `choice.ideal`, and every other order of the list
+  is `:indivisible` too. There may still be a match that gives both parties less.
 - Items with the same ratio keep their listed order in `trade_offs`. `settle` reorders them only if
   their listed order would split one of them that can't be divided, and then returns `:matched`.
-- The order of the list never changes anybody's points. When the split item can't be divided, this is
-  true of `choice.ideal`. The alternatives can depend on the order of tied items.
+- The order of the list never changes the points of a `:matched` or `:unmatched` settlement, or of
+  `choice.ideal`. The alternatives, and their points, can depend on the order of tied items.
 - Every `Fraction` is in lowest terms, and two are `==` exactly when they have the same value. So with
   equal entitlements, `first_points == second_points` in a `:matched` settlement or `choice.ideal`.
 - `settle` and `trade_offs` always finish, never panic, and fail exactly when a total isn't 100.

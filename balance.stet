@@ -16,7 +16,7 @@ pub type Resolution =
   // One party has all of its points and is still short of its entitlement. Moving anything more
   // would hurt the other and help nobody. This never happens with equal entitlements.
   | unmatched(Settlement)
-  // Matching the entitlements would mean splitting an item that can't be divided.
+  // An efficient match would mean splitting an item that can't be divided.
   | indivisible(Alternatives)
 
 // The two whole-item settlements on either side of the ideal one. They differ only in who gets

@@ -48,7 +48,8 @@ pub proof fn equals_get_the_same_and_at_least_half(items: [Item], due: Entitleme
   even_points_are_equal(ideal_of(settle(items, due).resolution))
 }
 
-// Whoever writes the list can't gain points by its order.
+// This is about the settlement that's reached, or the ideal one. The order of tied items can change
+// the alternatives.
 pub proof fn order_never_changes_the_points(items: [Item], relisted: [Item], due: Entitlements) {
   require adds_up(items), is_permutation(relisted, items)
   claim have_same_points(settle(items, due).resolution, settle(relisted, due).resolution)

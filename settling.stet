@@ -77,7 +77,8 @@ pub fn settle(
   outcome
 }
 
-// Returns every efficient way to divide the items. Each party's points must add up to a hundred.
+// Returns the curve of efficient trade-offs, with tied items in their listed order. Each party's
+// points must add up to a hundred.
 pub fn trade_offs(items: [Item]) -> Curve fails WrongTotal {
   claim terminates
   claim succeeds == adds_up(items)
