@@ -1,0 +1,59 @@
+// Exact arithmetic on fractions, for the results that don't fit in an i128.
+import big { Integer, Nat }
+import ./fraction { Fraction }
+
+// A fraction whose parts can be of any size. It's always in lowest terms, so equal ones are `==`.
+pub type WideFraction { pub readonly numerator: Nat, pub readonly denominator: Nat }
+
+pub WideFraction is Equal
+
+pub WideFraction is Shown {
+  fn text(self) -> Text {
+    if @denominator == Nat.from_u64(1) { "{@numerator}" } else { "{@numerator}/{@denominator}" }
+  }
+}
+
+// An approximation, for display.
+pub fn WideFraction.to_float(self) -> F64 {
+  // The denominator is never zero, so none means that the value is too large for an F64.
+  @numerator.to_integer().divide_to_float(@denominator.to_integer()) else F64.infinity()
+}
+
+// How far `actual` is below `target`, or zero if it isn't. Each denominator can be a multiple of an
+// entitlement, so the one that they have in common is too large for a Fraction.
+pub fn shortfall(actual: Fraction, target: Fraction) -> WideFraction {
+  wanted = product(target.numerator, actual.denominator)
+  missing = wanted.checked_sub(product(actual.numerator, target.denominator)) else Nat.zero()
+  reduced(missing, product(actual.denominator, target.denominator))
+}
+
+fn product(a: i128, b: i128) -> Nat { natural(a).mul(natural(b)) }
+
+fn natural(number: i128) -> Nat {
+  require number >= 0
+
+  Integer.from_i128(number).magnitude
+}
+
+fn reduced(numerator: Nat, denominator: Nat) -> WideFraction {
+  divisor = greatest_common_divisor(numerator, denominator)
+  WideFraction {
+    numerator: quotient(numerator, divisor),
+    denominator: quotient(denominator, divisor),
+  }
+}
+
+fn quotient(number: Nat, divisor: Nat) -> Nat {
+  division = number.long_div_rem(divisor) else panic("the divisor is zero")
+  division.quotient
+}
+
+// `Nat.gcd` isn't proved, so it couldn't show that a fraction is in lowest terms.
+fn greatest_common_divisor(a: Nat, b: Nat) -> Nat {
+  var divisor = a, remainder = b
+  while divisor.long_div_rem(remainder) is some(division) {
+    (divisor, remainder) = (remainder, division.remainder)
+  }
+
+  divisor
+}
