@@ -62,6 +62,14 @@ pub fn balance(curve: Curve, entitlements: Entitlements, items: ProofOnly<[Item]
   })
 }
 
+// The settlement that's reached, or that would be if its item could be divided.
+pub fn ideal_settlement(resolution: Resolution) -> Settlement {
+  match resolution {
+    :matched(settlement) | :unmatched(settlement) => settlement
+    :indivisible(choice) => choice.ideal
+  }
+}
+
 // How far the first party is ahead of its entitlement. It's negative if the second is ahead.
 fn lead(corner: Corner, entitlements: Entitlements) -> i128 {
   i128(corner.first_points) * entitlements.second - i128(corner.second_points) * entitlements.first

@@ -49,7 +49,7 @@ pub fn curve_of(items: [Item]) -> Curve fails WrongTotal {
   Curve { ranking, corners }
 }
 
-fn corner_at(ranking: [Item], cut: Size) -> Corner {
+pub fn corner_at(ranking: [Item], cut: Size) -> Corner {
   proved require cut <= ranking.size, adds_up(ranking)
   claim result.cut == cut and has_right_points(result, ranking)
 

@@ -27,6 +27,15 @@ pub fn shortfall(actual: Fraction, target: Fraction) -> WideFraction {
   reduced(missing, product(actual.denominator, target.denominator))
 }
 
+// Whether a * a_factor < b * b_factor.
+pub fn is_less(a: Fraction, a_factor: i128, b: Fraction, b_factor: i128) -> Bool {
+  require a_factor >= 0, b_factor >= 0
+
+  left = product(a.numerator, b.denominator).mul(natural(a_factor))
+  right = product(b.numerator, a.denominator).mul(natural(b_factor))
+  left.compare(right) < 0
+}
+
 fn product(a: i128, b: i128) -> Nat { natural(a).mul(natural(b)) }
 
 fn natural(number: i128) -> Nat {
