@@ -8,6 +8,7 @@ import ./balance
 import ./curve
 import ./dispute
 import ./fraction
+import ./offer { offer_of }
 import ./proofs/bounds { points_are_within_total }
 import ./proofs/efficiency { curve_is_frontier }
 import ./proofs/regrouping { is_in_order, second_try_matches, split_is_partway }
@@ -18,6 +19,8 @@ import ./rules {
 }
 import ./settlement
 import ./ties
+import ./wide
+import ./workable
 
 pub type Alternatives = balance.Alternatives
 pub type Corner = curve.Corner
@@ -26,11 +29,13 @@ pub type Entitlement = dispute.Entitlement
 pub type Entitlements = dispute.Entitlements
 pub type Fraction = fraction.Fraction
 pub type Item = dispute.Item
+pub type Offer = offer.Offer
 pub type Party = dispute.Party
 pub type Points = dispute.Points
 pub type Resolution = balance.Resolution
 pub type Settlement = settlement.Settlement
 pub type Split = settlement.Split
+pub type WideFraction = wide.WideFraction
 pub type WrongTotal = dispute.WrongTotal
 
 pub data Outcome { resolution: Resolution, curve: Curve }
@@ -75,6 +80,24 @@ pub fn settle(
   }
 
   outcome
+}
+
+// Returns the fairest settlement that splits no indivisible item: whoever is behind does as well as
+// they can, and neither party can gain without the other losing. If a different party could be the
+// one behind, it returns two, for the parties to toss a coin over. The first of those puts the
+// larger entitlement ahead, or the first party if they're equal. Each party's points must add up to
+// a hundred.
+pub fn fairest(
+  items: [Item],
+  entitlements: Entitlements = Entitlements { first: 1, second: 1 },
+) -> List<Offer> fails WrongTotal {
+  match settle(items, entitlements).resolution {
+    :matched(reached) | :unmatched(reached) => [offer_of(reached, reached, entitlements)]
+    :indivisible(choice) => {
+      found = workable.fairest_workable(items, entitlements)
+      found.map(candidate => offer_of(candidate, choice.ideal, entitlements))
+    }
+  }
 }
 
 // Returns the curve of efficient trade-offs, with tied items in their listed order. Each party's

@@ -1,0 +1,38 @@
+// A settlement that can be signed, and how it treats each party.
+import ./dispute { Entitlement, Entitlements, Party, total_points }
+import ./fraction { Fraction }
+import ./settlement { Settlement }
+import ./standing { who_is_behind }
+import ./wide { WideFraction }
+
+pub data Offer {
+  settlement: Settlement,
+  // The party with fewer points for its entitlement, or none if they're level.
+  behind: Party?,
+  // How many more points each party would get if every item could be divided. It's never negative.
+  first_below_ideal: WideFraction,
+  second_below_ideal: WideFraction,
+  // Whether each party gets at least its entitlement's share of a hundred points.
+  first_gets_share: Bool,
+  second_gets_share: Bool,
+}
+
+pub fn offer_of(
+  take settlement: Settlement,
+  ideal: Settlement,
+  entitlements: Entitlements,
+) -> Offer {
+  (first, second) = (settlement.first_points, settlement.second_points)
+  Offer {
+    behind: who_is_behind(settlement, entitlements),
+    first_below_ideal: wide.shortfall(first, ideal.first_points),
+    second_below_ideal: wide.shortfall(second, ideal.second_points),
+    first_gets_share: is_full_share(first, entitlements.first, entitlements.second),
+    second_gets_share: is_full_share(second, entitlements.second, entitlements.first),
+    settlement,
+  }
+}
+
+fn is_full_share(points: Fraction, own: Entitlement, other: Entitlement) -> Bool {
+  not wide.is_less(points, i128(own) + other, fraction.whole(total_points), own)
+}
