@@ -1,0 +1,155 @@
+// Compares `fairest` with a search of every division, which knows nothing of rankings or curves.
+import random
+import settling { Entitlements, Fraction, Item, Offer, Party, fairest, settle, trade_offs }
+import ./disputes { Draft, Drafts, dispute_of, names }
+
+// Each party's points are in units of 1 / parts. `taken` has the indivisible items that go to the
+// first party.
+data Trial { first: i128, second: i128, parts: i128 = 1, taken: List<Item> }
+
+// Every whole-item division, and every split of one divisible item that makes the standings level.
+// Going down the list, those that give an indivisible item to the first party come earlier.
+fn trials(items: [Item], due: Entitlements) -> List<Trial> {
+  listed = items.filter(item => not item.is_divisible) + items.filter(item => item.is_divisible)
+  var found = List<Trial>()
+  for owners in 0..1 << listed.size {
+    var held = List<Item>(), others = List<Item>()
+    for at, item in listed {
+      if (owners >> (listed.size - 1 - at)) & 1 == 0 { held.push(item) } else { others.push(item) }
+    }
+
+    (first, second) = (i128(held.sum(item => item.first)), i128(others.sum(item => item.second)))
+    taken = held.filter(item => not item.is_divisible)
+    found.push(Trial { first, second, taken })
+    gap = first * due.second - second * due.first
+    for item in held {
+      parts = i128(item.first) * due.second + i128(item.second) * due.first
+      if item.is_divisible and 0 < gap < parts {
+        found.push(Trial {
+          first: first * parts - item.first * gap,
+          second: second * parts + item.second * gap,
+          parts,
+          taken,
+        })
+      }
+    }
+  }
+
+  found
+}
+
+fn has_higher_low(a: Trial, b: Trial, due: Entitlements) -> Bool {
+  min(a.first * due.second, a.second * due.first) * b.parts
+    > min(b.first * due.second, b.second * due.first) * a.parts
+}
+
+fn gives_as_much(a: Trial, b: Trial) -> Bool {
+  a.first * b.parts >= b.first * a.parts and a.second * b.parts >= b.second * a.parts
+}
+
+fn behind_in(trial: Trial, due: Entitlements) -> Party? {
+  lead = trial.first * due.second - trial.second * due.first
+  if lead < 0 { :first } else if lead > 0 { :second } else { none }
+}
+
+fn by_search(items: [Item], due: Entitlements) -> List<Trial> {
+  tried = trials(items, due)
+  var top = tried[0]
+  for trial in tried {
+    if has_higher_low(trial, top, due) { top = trial }
+  }
+
+  highest = tried.filter(trial => not has_higher_low(top, trial, due))
+  var found = List<Trial>()
+  for trial in highest {
+    is_improved =
+      highest.any(other => gives_as_much(other, trial) and not gives_as_much(trial, other))
+    if not is_improved and not found.any(other => gives_as_much(other, trial)) { found.push(trial) }
+  }
+
+  smaller: Party = if due.first < due.second { :first } else { :second }
+  found.sorted_by(trial => behind_in(trial, due) != smaller)
+}
+
+fn equals(points: Fraction, numerator: i128, denominator: i128) -> Bool {
+  points.numerator * denominator == numerator * points.denominator
+}
+
+fn gap_text(points: i128, parts: i128, ideal: i128, ideal_parts: i128) -> Text {
+  (top, bottom) = (Int(max(ideal * parts - points * ideal_parts, 0)), Int(parts * ideal_parts))
+  divisor = top.gcd(bottom)
+  if bottom == divisor { "{top / divisor}" } else { "{top / divisor}/{bottom / divisor}" }
+}
+
+fn check_report(offer: Offer, trial: Trial, ideal: Trial, due: Entitlements) {
+  Trial { first, second, parts, .. } = trial
+  expect equals(offer.settlement.first_points, first, parts)
+  expect equals(offer.settlement.second_points, second, parts)
+  expect offer.behind == behind_in(trial, due)
+  expect "{offer.first_below_ideal}" == gap_text(first, parts, ideal.first, ideal.parts)
+  expect "{offer.second_below_ideal}" == gap_text(second, parts, ideal.second, ideal.parts)
+  expect offer.first_gets_share == (first * (due.first + due.second) >= 100 * parts * due.first)
+  expect offer.second_gets_share == (second * (due.first + due.second) >= 100 * parts * due.second)
+}
+
+fn check_owners(offer: Offer, trial: Trial, items: [Item]) {
+  settlement = offer.settlement
+  expect names(settlement.first.filter(item => not item.is_divisible)).sorted()
+    == names(trial.taken)
+  expect settlement.second.all(item => item.second > 0)
+
+  // Along the ranking come the first party's divisible items, the split one and the second's.
+  divisible = trade_offs(items).ranking.filter(item => item.is_divisible)
+  expect divisible
+    .map(item => {
+      if settlement.first.has(item) { 0 } else if settlement.second.has(item) { 2 } else { 1 }
+    })
+    .is_sorted()
+}
+
+fn check(items: [Item], due: Entitlements) {
+  offers = fairest(items, due)
+  expected = by_search(items, due)
+  [ideal] = by_search(items.map(item => Item { ..item, is_divisible: true }), due)
+    else panic("there are two ideals")
+
+  expect offers.size == expected.size
+  for at, offer in offers { check_report(offer, expected[at], ideal, due) }
+  match settle(items, due).resolution {
+    :matched(settlement) | :unmatched(settlement) => expect offers[0].settlement == settlement
+    :indivisible(_) => {
+      for at, offer in offers { check_owners(offer, expected[at], items) }
+    }
+  }
+}
+
+type Due = Int where 1 <= it <= 1000
+
+test "the offers are those that a search finds" (drafts: Drafts, first: Due, second: Due) {
+  check(dispute_of(drafts), Entitlements { first, second })
+}
+
+// Gives each item some of a hundred points, in steps of ten.
+fn coarse_points(edit rng: random.Rng, count: Size) -> List<Int> {
+  var points = List.filled(count, 0)
+  for _ in 0..10 { points[rng.below(count)] += 10 }
+  points
+}
+
+// Generated disputes seldom have several divisions with the same points, and these often do.
+test "so are the offers for disputes that are full of ties" {
+  var rng = random.new(11)
+  for _ in 0..3000 {
+    count = 2 + rng.below(5)
+    firsts = coarse_points(edit rng, count)
+    seconds = if rng.below(4) == 0 { firsts } else { coarse_points(edit rng, count) }
+    items = List.filled_by(count, at => Item {
+      name: "item {at}",
+      first: firsts[at],
+      second: seconds[at],
+      is_divisible: rng.below(3) == 0,
+    })
+
+    check(items, Entitlements { first: 1 + rng.below(3), second: 1 + rng.below(3) })
+  }
+}
