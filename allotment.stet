@@ -1,6 +1,9 @@
 // The ways to hand out the items that are never split.
 import ./dispute { Item, Points }
-import ./unbeaten { unbeaten }
+import ./proofs/allotting {
+  adds_to_first, adds_to_second, all_allot, cover, offers_as_much, one_more_item, there_is_room,
+}
+import ./rules { first_total, second_total }
 
 pub data Allotment {
   first: List<Item> = [],
@@ -13,27 +16,68 @@ pub data Allotment {
 // Going down the list, one that gives an item to the first party is preferred. The result is in
 // that order, and has the preferred allotment for each pair.
 pub fn efficient_allotments(items: [Item]) -> List<Allotment> {
+  proved require first_total(items) <= 100, second_total(items) <= 100
+  claim result.size > 0 and all_allot(result, items) and cover(result, items)
+
   // Working from the end lets each item outweigh all those that are listed after it.
   var allotments: List<Allotment> = [Allotment {}]
-  for item in reverse items {
-    to_first = allotments.map(rest => with_first(item, rest))
-    to_second = allotments.map(rest => with_second(item, rest))
-    allotments = unbeaten(to_first + to_second, gives_as_much)
+  for at, item in reverse items {
+    invariant allotments.size > 0
+      and all_allot(allotments, items[at..])
+      and cover(allotments, items[at..])
+
+    prove items[at..][1..] == items[at + 1..]
+    proof there_is_room(allotments, items[at..])
+    options = allotments.map(rest => with_first(item, rest))
+      + allotments.map(rest => with_second(item, rest))
+    spec before = allotments
+    allotments = unbeaten(options)
+    proof one_more_item(before, options, allotments, items[at..])
   }
 
   allotments
 }
 
 fn with_first(item: Item, rest: Allotment) -> Allotment {
+  proved require item.first + rest.first_points <= 100
+  claim adds_to_first(result, item, rest)
+
   Allotment { ..rest, first: [item] + rest.first, first_points: item.first + rest.first_points }
 }
 
 fn with_second(item: Item, rest: Allotment) -> Allotment {
+  proved require item.second + rest.second_points <= 100
+  claim adds_to_second(result, item, rest)
+
   Allotment {
     ..rest,
     second: [item] + rest.second,
     second_points: item.second + rest.second_points,
   }
+}
+
+// Drops each option that another improves on, or that an earlier one equals. The rest stay in
+// order.
+fn unbeaten(options: [Allotment]) -> List<Allotment> {
+  claim every winner in result { options.has(winner) }
+  claim every option in options {
+    any winner in result { gives_as_much(winner, option) }
+  }
+
+  var kept = List<Allotment>()
+  for at, option in options {
+    invariant kept.size <= at
+    invariant every winner in kept { options.has(winner) }
+    invariant every done in options[..at] {
+      any winner in kept { gives_as_much(winner, done) }
+    }
+
+    if kept.any(earlier => gives_as_much(earlier, option)) { continue }
+    kept.retain(earlier => not gives_as_much(option, earlier))
+    kept.push(option)
+  }
+
+  kept
 }
 
 fn gives_as_much(a: Allotment, b: Allotment) -> Bool {

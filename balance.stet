@@ -5,9 +5,11 @@
 import ./curve { Corner, Curve, moves_one_item }
 import ./dispute { Entitlements, Item }
 import ./fraction
-import ./proofs/crossing { split_is_efficient, split_matches }
+import ./proofs/crossing {
+  cuts_are_consecutive, is_stretch, split_is_efficient, split_matches, stops_on,
+}
 import ./ranking { is_ranked }
-import ./rules { follows, ideal_of, is_frontier, resolves, spans }
+import ./rules { are_neighbors, follows, ideal_of, is_frontier, resolves, spans }
 import ./settlement { Settlement, at_corner, past_corner }
 
 pub type Resolution =
@@ -23,19 +25,27 @@ pub type Resolution =
 // `item`, which is the one that `ideal` splits.
 pub data Alternatives { item: Item, ideal: Settlement, to_first: Settlement, to_second: Settlement }
 
+// The curve may be just a stretch of trades, as when some items have been allotted already.
 // `items` is the list that the caller gave, which only the claims need.
 pub fn balance(curve: Curve, entitlements: Entitlements, items: ProofOnly<[Item]>) -> Resolution {
-  proved require spans(curve, items), is_frontier(curve, items), is_ranked(curve.ranking)
-  claim resolves(result, items, entitlements)
+  spec is_whole_curve =
+    spans(curve, items) and is_frontier(curve, items) and is_ranked(curve.ranking)
+
+  proved require is_stretch(curve)
+  claim if result is :indivisible(choice) { are_neighbors(choice) }
+  claim if is_whole_curve { resolves(result, items, entitlements) }
+  claim stops_on(ideal_of(result), curve, entitlements)
   claim follows(ideal_of(result), curve.ranking)
   claim ideal_of(result).first.size >= curve.corners[0].cut
   claim if result is :indivisible(choice) { choice.item.first > 0 }
 
   Curve { ranking, corners } = curve
+  proof cuts_are_consecutive(corners, corners.size - 1)
   reached = corners.find_where(corner => lead(corner, entitlements) >= 0)
     else return :unmatched(at_corner(ranking, corners[corners.size - 1]))
 
   after = corners[reached]
+  proof cuts_are_consecutive(corners, reached)
   excess = lead(after, entitlements)
   if excess == 0 { return :matched(at_corner(ranking, after)) }
   if reached == 0 { return :unmatched(at_corner(ranking, after)) }
@@ -48,12 +58,14 @@ pub fn balance(curve: Curve, entitlements: Entitlements, items: ProofOnly<[Item]
 
   // The point at that portion is in the right ratio, and is as efficient as the corners beside it.
   proof split_matches(before, after, entitlements, portion)
-  proof split_is_efficient(items, ranking, before, after, portion)
+  proof if is_whole_curve { split_is_efficient(items, ranking, before, after, portion) }
 
   item = ranking[before.cut]
   ideal = past_corner(ranking, before, portion)
   if item.is_divisible { return :matched(ideal) }
 
+  prove ranking[..after.cut] == ideal.first + [item] and ranking[after.cut..] == ideal.second
+  prove ranking[before.cut..] == [item] + ideal.second
   :indivisible(Alternatives {
     item,
     ideal,
@@ -64,6 +76,8 @@ pub fn balance(curve: Curve, entitlements: Entitlements, items: ProofOnly<[Item]
 
 // The settlement that's reached, or that would be if its item could be divided.
 pub fn ideal_settlement(resolution: Resolution) -> Settlement {
+  claim result == ideal_of(resolution)
+
   match resolution {
     :matched(settlement) | :unmatched(settlement) => settlement
     :indivisible(choice) => choice.ideal

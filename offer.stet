@@ -22,6 +22,8 @@ pub fn offer_of(
   ideal: Settlement,
   entitlements: Entitlements,
 ) -> Offer {
+  claim result.settlement == old settlement
+
   (first, second) = (settlement.first_points, settlement.second_points)
   Offer {
     behind: who_is_behind(settlement, entitlements),

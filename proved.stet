@@ -12,7 +12,8 @@ import ./rules {
   second_gets, second_receives, second_total, unit_of,
 }
 import ./settlement { Settlement }
-import ./settling { Resolution, settle, trade_offs }
+import ./settling { Resolution, fairest, settle, trade_offs }
+import ./wide { WideFraction }
 
 // The claims on `settle` and `trade_offs` only cover calls that pass their `require`s. This shows
 // that every call does, so that no list or entitlements can be turned away with a panic.
@@ -22,6 +23,15 @@ pub fn only_wrong_totals_are_refused(items: [Item], due: Entitlements) {
 
   _ = trade_offs(items) catch _ {}
   _ = settle(items, due)
+}
+
+// The same goes for `fairest`. The recursion is in big's multiplication, and `must not panic` has a
+// release check that it fits on the stack.
+pub fn fairest_only_refuses_wrong_totals(items: [Item], due: Entitlements) {
+  claim never panics except ["deep recursion"]
+  claim succeeds == adds_up(items)
+
+  _ = fairest(items, due)
 }
 
 // Nobody does worse than by taking their entitlement's share of every item.
@@ -113,6 +123,29 @@ pub proof fn fractions_compare_by_value(a: Fraction, b: Fraction) {
 
   euclid_scales(a.numerator, a.denominator, b.denominator)
   euclid_scales(b.numerator, b.denominator, a.denominator)
+}
+
+pub proof fn wide_fractions_are_in_lowest_terms(fraction: WideFraction, factor: Int) {
+  spec numerator = fraction.numerator.value()
+  spec denominator = fraction.denominator.value()
+
+  require factor > 1
+
+  claim numerator % factor != 0 or denominator % factor != 0
+
+  if numerator % factor == 0 and denominator % factor == 0 {
+    euclid_is_greatest(numerator, denominator, factor)
+  }
+}
+
+pub proof fn wide_fractions_compare_by_value(a: WideFraction, b: WideFraction) {
+  claim (a == b)
+    == (a.numerator.value() * b.denominator.value() == b.numerator.value() * a.denominator.value())
+
+  euclid_scales(a.numerator.value(), a.denominator.value(), b.denominator.value())
+  euclid_scales(b.numerator.value(), b.denominator.value(), a.denominator.value())
+  a.numerator.equals_by_value(b.numerator)
+  a.denominator.equals_by_value(b.denominator)
 }
 
 spec fn is_even(settlement: Settlement) -> Bool {

@@ -2,9 +2,10 @@
 // the code that it judges.
 import ./balance { Alternatives, Resolution }
 import ./curve { Corner, Curve }
-import ./dispute { Entitlements, Item, WrongTotal }
+import ./dispute { Entitlements, Item, Party, WrongTotal }
 import ./fraction { Fraction }
 import ./settlement { Settlement }
+import ./wide { WideFraction }
 
 pub spec fn first_total(items: [Item]) -> Int { items.sum(item => item.first) }
 pub spec fn second_total(items: [Item]) -> Int { items.sum(item => item.second) }
@@ -320,4 +321,54 @@ pub spec fn reorders_only_to_spare(resolution: Resolution, ranking: [Item], item
       or (resolution is :matched(settlement)
         and splits_indivisible(items, like, settlement.first_points))
   }
+}
+
+// It's how far `actual` is below `target`, or zero if it isn't below.
+pub spec fn is_shortfall(gap: WideFraction, actual: Fraction, target: Fraction) -> Bool {
+  missing = target.numerator * actual.denominator - actual.numerator * target.denominator
+  gap.numerator.value() * (actual.denominator * target.denominator)
+    == max(missing, 0) * gap.denominator.value()
+}
+
+// A pair of points, in units of 1 / unit.
+pub spec data Score { first: Int, second: Int, unit: Int }
+
+pub spec fn score_of(settlement: Settlement) -> Score {
+  Score {
+    first: first_receives(settlement),
+    second: second_receives(settlement),
+    unit: unit_of(settlement),
+  }
+}
+
+// The lower of the two standings, times both entitlements and the score's unit.
+pub spec fn lower_of(score: Score, due: Entitlements) -> Int {
+  min(score.first * due.second, score.second * due.first)
+}
+
+pub spec fn raises_lower(a: Score, b: Score, due: Entitlements) -> Bool {
+  lower_of(a, due) * b.unit > lower_of(b, due) * a.unit
+}
+
+// Whoever is behind does better with `a` than with `b`, or else neither party does worse.
+pub spec fn is_no_less_fair(a: Score, b: Score, due: Entitlements) -> Bool {
+  opaque
+  raises_lower(a, b, due)
+    or (a.first * b.unit >= b.first * a.unit and a.second * b.unit >= b.second * a.unit)
+}
+
+pub spec fn is_behind(party: Party?, settlement: Settlement, due: Entitlements) -> Bool {
+  (party == :first) == favors_second(settlement, due)
+    and (party == :second) == favors_first(settlement, due)
+}
+
+// It hands out each item once, splits none that can't be divided, and shows the right points.
+pub spec fn is_workable(settlement: Settlement, items: [Item]) -> Bool {
+  hands_out(settlement, items)
+    and reports_its_points(settlement)
+    and if settlement.split is some(split) { split.item.is_divisible }
+}
+
+pub spec fn has_as_fair(settlements: [Settlement], other: Score, due: Entitlements) -> Bool {
+  any settlement in settlements { is_no_less_fair(score_of(settlement), other, due) }
 }

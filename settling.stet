@@ -15,7 +15,8 @@ import ./proofs/regrouping { is_in_order, second_try_matches, split_is_partway }
 import ./proofs/unavoidable { ideal_is_out_of_reach }
 import ./rules {
   adds_up, explains, follows, ideal_of, is_frontier, is_in_ratio_order, is_out_of_reach,
-  keeps_listed_order, reorders_only_to_spare, resolves, second_wants_all_it_gets, spans,
+  is_workable, keeps_listed_order, reorders_only_to_spare, resolves, second_wants_all_it_gets,
+  spans,
 }
 import ./settlement
 import ./ties
@@ -91,6 +92,13 @@ pub fn fairest(
   items: [Item],
   entitlements: Entitlements = Entitlements { first: 1, second: 1 },
 ) -> List<Offer> fails WrongTotal {
+  claim terminates
+  claim succeeds == adds_up(items)
+  claim if fails WrongTotal(refusal) { explains(refusal, items) }
+  claim if succeeds {
+    every shown in result { is_workable(shown.settlement, items) }
+  }
+
   match settle(items, entitlements).resolution {
     :matched(reached) | :unmatched(reached) => [offer_of(reached, reached, entitlements)]
     :indivisible(choice) => {

@@ -7,35 +7,62 @@ import ./balance { balance, ideal_settlement }
 import ./curve { Curve, corner_at }
 import ./dispute { Entitlements, Item, Party }
 import ./ranking { rank }
+import ./rules { adds_up, is_workable, is_no_less_fair, score_of, reports_its_points }
+import ./proofs/completing { arranged, only_unwanted_are_left_out, unwanted_change_nothing, wanted }
 import ./settlement { Settlement }
-import ./standing { is_as_fair, who_is_behind }
-import ./unbeaten { unbeaten }
+import ./standing { fairest_of, who_is_behind }
 
 // Returns one settlement, or two with a different party behind in each. The first of two puts the
 // larger entitlement ahead, or the first party if they're equal.
 pub fn fairest_workable(items: [Item], entitlements: Entitlements) -> List<Settlement> {
+  proved require adds_up(items)
+  claim result.size > 0 and every settlement in result { is_workable(settlement, items) }
+
   // At most 200 items have any points, so the search leaves out the rest, however many there are.
-  unwanted = items.filter(is_unwanted)
   ranking = rank(items.filter(may_be_split))
   allotments = efficient_allotments(items.filter(stays_whole))
+  prove every allotment in allotments {
+    adds_up(arranged(allotment, ranking))
+      and is_permutation(arranged(allotment, ranking), wanted(items))
+  } by {
+    only_unwanted_are_left_out(allotment, ranking, items)
+  }
+
   candidates = allotments.map(allotment => completed(allotment, ranking, entitlements))
 
+  prove every candidate in candidates {
+    reports_its_points(candidate) and is_workable(candidate, wanted(items))
+  }
+
   // Of candidates with the same points, this keeps the earliest, whose allotment is preferred.
-  var fairest = unbeaten(candidates, (a, b) => is_as_fair(a, b, entitlements))
+  var fairest = fairest_of(candidates, entitlements)
   favored: Party = if entitlements.first >= entitlements.second { :first } else { :second }
   if who_is_behind(fairest[0], entitlements) == favored { fairest.reverse() }
-  fairest.map(settlement => Settlement { ..settlement, first: settlement.first + unwanted })
+  prove every settlement in fairest { is_workable(settlement, wanted(items)) }
+  fairest.map(settlement => with_unwanted(settlement, items))
 }
 
-fn is_unwanted(item: Item) -> Bool { item.first == 0 and item.second == 0 }
+fn with_unwanted(settlement: Settlement, items: [Item]) -> Settlement {
+  proved require is_workable(settlement, wanted(items))
+  claim is_workable(result, items) and score_of(result) == score_of(settlement)
+
+  proof unwanted_change_nothing(items)
+  Settlement { ..settlement, first: settlement.first + items.filter(is_unwanted) }
+}
+
+pub fn is_unwanted(item: Item) -> Bool { item.first == 0 and item.second == 0 }
 
 // Splitting an item that only one party wants would help nobody.
-fn may_be_split(item: Item) -> Bool { item.is_divisible and item.first > 0 and item.second > 0 }
+pub fn may_be_split(item: Item) -> Bool { item.is_divisible and item.first > 0 and item.second > 0 }
 
-fn stays_whole(item: Item) -> Bool { not is_unwanted(item) and not may_be_split(item) }
+pub fn stays_whole(item: Item) -> Bool { not is_unwanted(item) and not may_be_split(item) }
 
 // The fairest settlement that keeps to the allotment, and divides the items of the ranking.
 fn completed(allotment: Allotment, ranking: [Item], entitlements: Entitlements) -> Settlement {
+  proved require adds_up(arranged(allotment, ranking)), every item in ranking { may_be_split(item) }
+  claim is_workable(result, arranged(allotment, ranking))
+  claim reports_its_points(result)
+
   order = allotment.first + ranking + allotment.second
   corners = List.filled_by(ranking.size + 1, at => corner_at(order, allotment.first.size + at))
   curve = Curve { ranking: order, corners }

@@ -1,10 +1,38 @@
 // Why the point between two corners is efficient, and matches the entitlements.
-import ../curve { Corner, moves_one_item }
+import ../curve { Corner, Curve, moves_one_item }
 import ../dispute { Entitlements, Item }
 import ../fraction { Fraction }
 import ../ranking { is_ranked }
-import ../rules { has_right_points, has_value, is_efficient, is_trade }
+import ../rules {
+  favors_first, favors_second, hands_out, has_right_points, has_value, is_efficient, is_trade,
+  matches, reports_its_points,
+}
+import ../settlement { Settlement }
 import ./efficiency { cut_is_highest, highest, highest_is_efficient }
+
+// The corners go one trade at a time, from anywhere to anywhere.
+pub spec fn is_stretch(curve: Curve) -> Bool {
+  corners = curve.corners
+  corners.size > 0
+    and (every corner in corners { has_right_points(corner, curve.ranking) })
+    and every at in 1..corners.size { is_trade(corners[at - 1], corners[at]) }
+}
+
+// The settlement matches the entitlements, or is at the end that's best for whoever is short.
+pub spec fn stops_on(settlement: Settlement, curve: Curve, due: Entitlements) -> Bool {
+  if curve.corners.size == 0 { return false }
+  (start, end) = (curve.corners[0].cut, curve.corners[curve.corners.size - 1].cut)
+  cut = settlement.first.size
+  hands_out(settlement, curve.ranking)
+    and reports_its_points(settlement)
+    and if settlement.split is none {
+      start <= cut <= end
+        and (cut == end or not favors_second(settlement, due))
+        and (cut == start or not favors_first(settlement, due))
+    } else {
+      start <= cut < end and matches(settlement, due)
+    }
+}
 
 // The points at `portion` of the way between two corners, in units of 1 / portion.denominator.
 spec fn first_between(from: Corner, to: Corner, portion: Fraction) -> Int {
@@ -48,4 +76,13 @@ pub proof fn split_matches(from: Corner, to: Corner, due: Entitlements, portion:
   )
   claim first_between(from, to, portion) * due.second
     == second_between(from, to, portion) * due.first
+}
+
+pub proof fn cuts_are_consecutive(corners: [Corner], at: Int) {
+  require 0 <= at < corners.size,
+    every next in 1..corners.size { is_trade(corners[next - 1], corners[next]) }
+  decreases at
+  claim corners[at].cut == corners[0].cut + at
+
+  if at > 0 { cuts_are_consecutive(corners, at - 1) }
 }

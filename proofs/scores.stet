@@ -1,0 +1,199 @@
+// Why fairness puts pairs of points in an order, whatever units they're in.
+import ../dispute { Entitlements }
+import ../fraction { Fraction }
+import ../rules {
+  Score, has_as_fair, has_value, raises_lower, is_no_less_fair, lower_of, favors_first,
+  favors_second, reports_its_points, score_of,
+}
+import ../settlement { Settlement }
+
+// If a / a_unit <= b / b_unit <= c / c_unit, then the first is at most the last.
+pub proof fn ratios_chain(a: Int, a_unit: Int, b: Int, b_unit: Int, c: Int, c_unit: Int) {
+  spec are_in_order = a * b_unit <= b * a_unit and b * c_unit <= c * b_unit
+
+  require a_unit > 0, b_unit > 0, c_unit > 0
+
+  claim if are_in_order { a * c_unit <= c * a_unit }
+  claim if are_in_order and (a * b_unit < b * a_unit or b * c_unit < c * b_unit) {
+    a * c_unit < c * a_unit
+  }
+
+  scaling_keeps_order(a * b_unit, b * a_unit, c_unit)
+  scaling_keeps_order(b * c_unit, c * b_unit, a_unit)
+  scaling_keeps_order(a * c_unit, c * a_unit, b_unit)
+}
+
+// This is `lower_of(score, due) * factor`, worked out for each party.
+pub proof fn lower_scales(score: Score, due: Entitlements, factor: Int) {
+  require factor > 0
+  claim lower_of(score, due) * factor
+    == min(score.first * factor * due.second, score.second * factor * due.first)
+
+  scaling_keeps_order(score.first * due.second, score.second * due.first, factor)
+}
+
+pub proof fn fairer_is_no_lower(a: Score, b: Score, due: Entitlements) {
+  require a.unit > 0, b.unit > 0, is_no_less_fair(a, b, due)
+  claim lower_of(a, due) * b.unit >= lower_of(b, due) * a.unit
+
+  lower_scales(a, due, b.unit)
+  lower_scales(b, due, a.unit)
+  scaling_keeps_order(a.first * b.unit, b.first * a.unit, due.second)
+  scaling_keeps_order(a.second * b.unit, b.second * a.unit, due.first)
+}
+
+pub proof fn fairness_is_transitive(a: Score, b: Score, c: Score, due: Entitlements) {
+  require a.unit > 0, b.unit > 0, c.unit > 0
+  claim if is_no_less_fair(a, b, due) and is_no_less_fair(b, c, due) { is_no_less_fair(a, c, due) }
+
+  if is_no_less_fair(a, b, due) and is_no_less_fair(b, c, due) {
+    fairer_is_no_lower(a, b, due)
+    fairer_is_no_lower(b, c, due)
+    ratios_chain(lower_of(c, due), c.unit, lower_of(b, due), b.unit, lower_of(a, due), a.unit)
+    ratios_chain(c.first, c.unit, b.first, b.unit, a.first, a.unit)
+    ratios_chain(c.second, c.unit, b.second, b.unit, a.second, a.unit)
+  }
+}
+
+// Comparing two fractions is the same as comparing any others that have their values.
+pub proof fn order_is_by_value(
+  a: Fraction,
+  a_factor: Int,
+  a_top: Int,
+  a_unit: Int,
+  b: Fraction,
+  b_factor: Int,
+  b_top: Int,
+  b_unit: Int,
+) {
+  require a_unit > 0, has_value(a, a_top, a_unit), b_unit > 0, has_value(b, b_top, b_unit)
+  claim is_less(a, a_factor, b, b_factor) == (a_top * a_factor * b_unit < b_top * b_factor * a_unit)
+
+  (left, right) = (a.numerator * a_factor, b.numerator * b_factor)
+  scaling_keeps_order(left * b.denominator, right * a.denominator, a_unit * b_unit)
+  scaling_keeps_order(
+    a_top * a_factor * b_unit,
+    b_top * b_factor * a_unit,
+    a.denominator * b.denominator,
+  )
+  prove left * b.denominator * (a_unit * b_unit)
+    == a_top * a_factor * b_unit * (a.denominator * b.denominator)
+  prove right * a.denominator * (a_unit * b_unit)
+    == b_top * b_factor * a_unit * (a.denominator * b.denominator)
+}
+
+pub spec fn is_less(a: Fraction, a_factor: Int, b: Fraction, b_factor: Int) -> Bool {
+  opaque
+  a.numerator * b.denominator * a_factor < b.numerator * a.denominator * b_factor
+}
+
+pub proof fn standings_compare(settlement: Settlement, due: Entitlements) {
+  spec first = settlement.first_points
+  spec second = settlement.second_points
+
+  require reports_its_points(settlement)
+
+  claim is_less(first, due.second, second, due.first) == favors_second(settlement, due)
+  claim is_less(second, due.first, first, due.second) == favors_first(settlement, due)
+
+  score = score_of(settlement)
+  order_is_by_value(
+    first, due.second, score.first, score.unit, second, due.first, score.second, score.unit,
+  )
+  order_is_by_value(
+    second, due.first, score.second, score.unit, first, due.second, score.first, score.unit,
+  )
+  scaling_keeps_order(score.first * due.second, score.second * due.first, score.unit)
+}
+
+// The points of whoever is behind, and the other party's entitlement.
+pub spec fn lower_points(settlement: Settlement, due: Entitlements) -> Fraction {
+  if favors_second(settlement, due) { settlement.first_points } else { settlement.second_points }
+}
+
+pub spec fn lower_factor(settlement: Settlement, due: Entitlements) -> Int {
+  if favors_second(settlement, due) { due.second } else { due.first }
+}
+
+pub proof fn fairness_is_by_value(a: Settlement, b: Settlement, due: Entitlements) {
+  require reports_its_points(a), reports_its_points(b)
+  claim is_no_less_fair(score_of(a), score_of(b), due)
+    == (is_less(
+      lower_points(b, due),
+      lower_factor(b, due),
+      lower_points(a, due),
+      lower_factor(a, due),
+    )
+      or (not is_less(a.first_points, 1, b.first_points, 1)
+        and not is_less(a.second_points, 1, b.second_points, 1)))
+
+  (x, y) = (score_of(a), score_of(b))
+  a_low = if favors_second(a, due) { x.first } else { x.second }
+  b_low = if favors_second(b, due) { y.first } else { y.second }
+  order_is_by_value(
+    lower_points(b, due),
+    lower_factor(b, due),
+    b_low,
+    y.unit,
+    lower_points(a, due),
+    lower_factor(a, due),
+    a_low,
+    x.unit,
+  )
+  prove lower_of(x, due) == a_low * lower_factor(a, due)
+  prove lower_of(y, due) == b_low * lower_factor(b, due)
+  prove raises_lower(x, y, due) == is_less(
+    lower_points(b, due),
+    lower_factor(b, due),
+    lower_points(a, due),
+    lower_factor(a, due),
+  )
+  order_is_by_value(a.first_points, 1, x.first, x.unit, b.first_points, 1, y.first, y.unit)
+  order_is_by_value(a.second_points, 1, x.second, x.unit, b.second_points, 1, y.second, y.unit)
+}
+
+// None is as fair as another.
+pub spec fn are_rivals(settlements: [Settlement], due: Entitlements) -> Bool {
+  every later in 0..settlements.size {
+    every earlier in 0..later { are_apart(settlements[earlier], settlements[later], due) }
+  }
+}
+
+spec fn are_apart(a: Settlement, b: Settlement, due: Entitlements) -> Bool {
+  not is_no_less_fair(score_of(a), score_of(b), due)
+    and not is_no_less_fair(score_of(b), score_of(a), due)
+}
+
+pub spec fn outlasting(
+  kept: [Settlement],
+  newcomer: Settlement,
+  due: Entitlements,
+) -> [Settlement] {
+  kept.filter(earlier => not is_no_less_fair(score_of(newcomer), score_of(earlier), due))
+}
+
+pub proof fn newcomer_takes_over(
+  kept: [Settlement],
+  newcomer: Settlement,
+  done: [Settlement],
+  due: Entitlements,
+) {
+  spec next = outlasting(kept, newcomer, due) + [newcomer]
+
+  require are_rivals(kept, due), not has_as_fair(kept, score_of(newcomer), due)
+  require every other in done { has_as_fair(kept, score_of(other), due) }
+
+  claim are_rivals(next, due) and has_as_fair(next, score_of(newcomer), due)
+  claim every other in done { has_as_fair(next, score_of(other), due) }
+
+  prove is_no_less_fair(score_of(newcomer), score_of(newcomer), due)
+  prove next.has(newcomer)
+  prove are_rivals(outlasting(kept, newcomer, due), due)
+  prove every other in done { has_as_fair(next, score_of(other), due) } by {
+    if kept.first_where(winner => is_no_less_fair(score_of(winner), score_of(other), due))
+        is some(winner) {
+      fairness_is_transitive(score_of(newcomer), score_of(winner), score_of(other), due)
+      prove next.has(winner) or is_no_less_fair(score_of(newcomer), score_of(other), due)
+    }
+  }
+}
