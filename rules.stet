@@ -4,6 +4,7 @@ import ./balance { Alternatives, Resolution }
 import ./curve { Corner, Curve }
 import ./dispute { Entitlements, Item, Party, WrongTotal }
 import ./fraction { Fraction }
+import ./offer { Offer }
 import ./settlement { Settlement }
 import ./wide { WideFraction }
 
@@ -371,4 +372,60 @@ pub spec fn is_workable(settlement: Settlement, items: [Item]) -> Bool {
 
 pub spec fn has_as_fair(settlements: [Settlement], other: Score, due: Entitlements) -> Bool {
   any settlement in settlements { is_no_less_fair(score_of(settlement), other, due) }
+}
+
+pub spec fn score_from(items: [Item], division: Division) -> Score {
+  Score {
+    first: first_gets(items, division),
+    second: second_gets(items, division),
+    unit: division.parts,
+  }
+}
+
+// Every workable division gives whoever is behind less than one of these does, or else gives
+// neither party more. So no pair of points that's fairest is left out.
+pub spec fn misses_nothing(settlements: [Settlement], items: [Item], due: Entitlements) -> Bool {
+  opaque
+  every other: Division {
+    if other.spares(items) { has_as_fair(settlements, score_from(items, other), due) }
+  }
+}
+
+// No workable division raises the lower standing, or helps one party without hurting the other.
+pub spec fn is_fairest(settlement: Settlement, items: [Item], due: Entitlements) -> Bool {
+  opaque
+  every other: Division {
+    if other.spares(items) {
+      not beats(score_from(items, other), score_of(settlement), due)
+    }
+  }
+}
+
+pub spec fn beats(a: Score, b: Score, due: Entitlements) -> Bool {
+  raises_lower(a, b, due)
+    or is_improvement(a.first * b.unit - b.first * a.unit, a.second * b.unit - b.second * a.unit)
+}
+
+// There's one settlement, or two with the larger entitlement ahead in the first and behind in the
+// second. With equal entitlements, the first party's counts as the larger.
+pub spec fn is_one_or_a_toss(settlements: [Settlement], due: Entitlements) -> Bool {
+  settlements.size == 1
+    or (settlements.size == 2
+      and if due.first >= due.second {
+        favors_first(settlements[0], due) and favors_second(settlements[1], due)
+      } else {
+        favors_second(settlements[0], due) and favors_first(settlements[1], due)
+      })
+}
+
+pub spec fn are_the_fairest(settlements: [Settlement], items: [Item], due: Entitlements) -> Bool {
+  (every settlement in settlements {
+    is_workable(settlement, items) and is_fairest(settlement, items, due)
+  })
+    and misses_nothing(settlements, items, due)
+    and is_one_or_a_toss(settlements, due)
+}
+
+pub spec fn settlements_of(offers: [Offer]) -> [Settlement] {
+  offers.map(offer => offer.settlement)
 }

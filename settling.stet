@@ -13,10 +13,11 @@ import ./proofs/bounds { points_are_within_total }
 import ./proofs/efficiency { curve_is_frontier }
 import ./proofs/regrouping { is_in_order, second_try_matches, split_is_partway }
 import ./proofs/unavoidable { ideal_is_out_of_reach }
+import ./proofs/winners { reached_is_the_fairest }
 import ./rules {
   adds_up, explains, follows, ideal_of, is_frontier, is_in_ratio_order, is_out_of_reach,
-  is_workable, keeps_listed_order, reorders_only_to_spare, resolves, second_wants_all_it_gets,
-  spans,
+  are_the_fairest, settlements_of, keeps_listed_order, reorders_only_to_spare, resolves,
+  second_wants_all_it_gets, spans,
 }
 import ./settlement
 import ./ties
@@ -95,17 +96,23 @@ pub fn fairest(
   claim terminates
   claim succeeds == adds_up(items)
   claim if fails WrongTotal(refusal) { explains(refusal, items) }
-  claim if succeeds {
-    every shown in result { is_workable(shown.settlement, items) }
+  claim if succeeds { are_the_fairest(settlements_of(result), items, entitlements) }
+
+  resolution = settle(items, entitlements).resolution
+  ideal = balance.ideal_settlement(resolution)
+  proof if resolution is not :indivisible(_) {
+    reached_is_the_fairest(resolution, items, entitlements)
   }
 
-  match settle(items, entitlements).resolution {
-    :matched(reached) | :unmatched(reached) => [offer_of(reached, reached, entitlements)]
-    :indivisible(choice) => {
-      found = workable.fairest_workable(items, entitlements)
-      found.map(candidate => offer_of(candidate, choice.ideal, entitlements))
-    }
+  settlements: List<Settlement> = if resolution is :indivisible(_) {
+    workable.fairest_workable(items, entitlements)
+  } else {
+    [ideal]
   }
+
+  offers = settlements.map(found => offer_of(found, ideal, entitlements))
+  prove settlements_of(offers) == settlements
+  offers
 }
 
 // Returns the curve of efficient trade-offs, with tied items in their listed order. Each party's

@@ -6,8 +6,22 @@ import ./allotment { Allotment, efficient_allotments }
 import ./balance { balance, ideal_settlement }
 import ./curve { Curve, corner_at }
 import ./dispute { Entitlements, Item, Party }
-import ./ranking { rank }
-import ./rules { adds_up, is_workable, is_no_less_fair, score_of, reports_its_points }
+import ./ranking { is_ranked, rank }
+import ./rules {
+  adds_up, are_the_fairest, has_as_fair, is_one_or_a_toss, is_workable, is_no_less_fair, score_of,
+  reports_its_points,
+}
+import ./proofs/completing {
+  arranged, candidates_miss_nothing, completes, only_unwanted_are_left_out, stopping_completes,
+  unwanted_change_nothing, wanted,
+}
+import ./proofs/winners { at_most_two_rivals, same_scores_are_the_fairest }
+import ./proofs/scores { are_rivals }
+import ./ranking { is_ranked, rank }
+import ./rules {
+  adds_up, are_the_fairest, has_as_fair, is_one_or_a_toss, is_workable, is_no_less_fair, score_of,
+  reports_its_points,
+}
 import ./proofs/completing { arranged, only_unwanted_are_left_out, unwanted_change_nothing, wanted }
 import ./settlement { Settlement }
 import ./standing { fairest_of, who_is_behind }
@@ -16,7 +30,7 @@ import ./standing { fairest_of, who_is_behind }
 // larger entitlement ahead, or the first party if they're equal.
 pub fn fairest_workable(items: [Item], entitlements: Entitlements) -> List<Settlement> {
   proved require adds_up(items)
-  claim result.size > 0 and every settlement in result { is_workable(settlement, items) }
+  claim are_the_fairest(result, items, entitlements)
 
   // At most 200 items have any points, so the search leaves out the rest, however many there are.
   ranking = rank(items.filter(may_be_split))
@@ -34,12 +48,26 @@ pub fn fairest_workable(items: [Item], entitlements: Entitlements) -> List<Settl
     reports_its_points(candidate) and is_workable(candidate, wanted(items))
   }
 
+  proof candidates_miss_nothing(candidates, allotments, ranking, items, entitlements)
+
   // Of candidates with the same points, this keeps the earliest, whose allotment is preferred.
-  var fairest = fairest_of(candidates, entitlements)
-  favored: Party = if entitlements.first >= entitlements.second { :first } else { :second }
-  if who_is_behind(fairest[0], entitlements) == favored { fairest.reverse() }
+  fairest = in_toss_order(fairest_of(candidates, entitlements), entitlements)
   prove every settlement in fairest { is_workable(settlement, wanted(items)) }
-  fairest.map(settlement => with_unwanted(settlement, items))
+  settlements = fairest.map(settlement => with_unwanted(settlement, items))
+  proof same_scores_are_the_fairest(settlements, fairest, candidates, items, entitlements)
+  settlements
+}
+
+fn in_toss_order(rivals: [Settlement], entitlements: Entitlements) -> List<Settlement> {
+  proved require rivals.size > 0, are_rivals(rivals, entitlements)
+  proved require every rival in rivals { reports_its_points(rival) }
+  claim is_one_or_a_toss(result, entitlements) and are_rivals(result, entitlements)
+  claim every settlement in result { rivals.has(settlement) }
+  claim every rival in rivals { result.has(rival) }
+
+  proof at_most_two_rivals(rivals, entitlements)
+  larger: Party = if entitlements.first >= entitlements.second { :first } else { :second }
+  if who_is_behind(rivals[0], entitlements) == larger { rivals.reversed() } else { rivals }
 }
 
 fn with_unwanted(settlement: Settlement, items: [Item]) -> Settlement {
@@ -59,12 +87,16 @@ pub fn stays_whole(item: Item) -> Bool { not is_unwanted(item) and not may_be_sp
 
 // The fairest settlement that keeps to the allotment, and divides the items of the ranking.
 fn completed(allotment: Allotment, ranking: [Item], entitlements: Entitlements) -> Settlement {
-  proved require adds_up(arranged(allotment, ranking)), every item in ranking { may_be_split(item) }
+  proved require adds_up(arranged(allotment, ranking)),
+    every item in ranking { may_be_split(item) },
+    is_ranked(ranking)
   claim is_workable(result, arranged(allotment, ranking))
-  claim reports_its_points(result)
+  claim reports_its_points(result) and completes(result, allotment, ranking, entitlements)
 
   order = allotment.first + ranking + allotment.second
   corners = List.filled_by(ranking.size + 1, at => corner_at(order, allotment.first.size + at))
   curve = Curve { ranking: order, corners }
-  ideal_settlement(balance(curve, entitlements, proof_only(curve.ranking)))
+  settlement = ideal_settlement(balance(curve, entitlements, proof_only(curve.ranking)))
+  proof stopping_completes(settlement, allotment, ranking, entitlements)
+  settlement
 }

@@ -1,9 +1,22 @@
 // Why completing each allotment finds a settlement that's as fair as any workable division.
+//
+// A workable division hands out the whole items no better than some efficient allotment does. Give
+// each party's points a weight, as in efficiency.stet. The completed allotment has the highest
+// weighted total of any division that starts from it, so the other can only help one party by
+// hurting the other. That lowers the lower standing, unless whoever is behind has no more to gain.
 import ../allotment { Allotment }
-import ../dispute { Item }
-import ../rules { adds_up, first_total, second_total }
+import ../dispute { Entitlements, Item }
+import ../ranking { is_ranked }
+import ../rules {
+  Division, Score, adds_up, first_gets, first_receives, first_total, favors_first, favors_second,
+  follows, hands_out, has_as_fair, is_no_less_fair, lower_of, matches, misses_nothing, score_from,
+  score_of, second_gets, second_receives, second_total, unit_of,
+}
+import ../settlement { Settlement }
 import ../workable { is_unwanted, may_be_split, stays_whole }
-import ./allotting { allots }
+import ./allotting { all_allot, allots, can_give, cover, offers_as_much }
+import ./efficiency { cut_is_highest, highest, mix_is_at_most_larger }
+import ./scores { fairness_is_transitive, lower_scales }
 
 pub spec fn wanted(items: [Item]) -> [Item] { items.filter(item => not is_unwanted(item)) }
 
@@ -28,4 +41,355 @@ pub proof fn only_unwanted_are_left_out(allotment: Allotment, ranking: [Item], i
 
   permutation_sum(arranged(allotment, ranking), wanted(items), item => item.first)
   permutation_sum(arranged(allotment, ranking), wanted(items), item => item.second)
+}
+
+// An item that stays whole counts as the first party's if the first gets any points from it.
+spec fn held_by_first(items: [Item], division: Division) -> Int {
+  decreases items.size
+
+  if items.size == 0 or division.shares.size == 0 { return 0 }
+  held_by_first(items[1..], division.rest())
+    + if stays_whole(items[0]) and division.shares[0] > 0 { items[0].first } else { 0 }
+}
+
+spec fn held_by_second(items: [Item], division: Division) -> Int {
+  decreases items.size
+
+  if items.size == 0 or division.shares.size == 0 { return 0 }
+  held_by_second(items[1..], division.rest())
+    + if stays_whole(items[0]) and (division.shares[0] <= 0 or items[0].first == 0) {
+      items[0].second
+    } else {
+      0
+    }
+}
+
+proof fn held_can_be_given(items: [Item], division: Division) {
+  require division.shares.size == items.size
+  decreases items.size
+  claim can_give(
+    items.filter(stays_whole),
+    held_by_first(items, division),
+    held_by_second(items, division),
+  )
+
+  if items.size > 0 {
+    held_can_be_given(items[1..], division.rest())
+    rest = items[1..].filter(stays_whole)
+    if stays_whole(items[0]) {
+      prove items.filter(stays_whole) == [items[0]] + rest
+      prove items.filter(stays_whole)[1..] == rest
+    } else {
+      prove items.filter(stays_whole) == rest
+    }
+  }
+}
+
+spec fn highest_split(items: [Item], p: Int, q: Int) -> Int {
+  highest(items.filter(may_be_split), p, q)
+}
+
+proof fn item_is_bounded(
+  item: Item,
+  share: Int,
+  parts: Int,
+  p: Int,
+  q: Int,
+  first: Int,
+  second: Int,
+  top: Int,
+) {
+  require 0 <= share <= parts, item.is_divisible or share == 0 or share == parts, p >= 0, q >= 0
+  require first == if stays_whole(item) and share > 0 { item.first } else { 0 }
+  require second
+    == if stays_whole(item) and (share <= 0 or item.first == 0) { item.second } else { 0 }
+  require top == if may_be_split(item) { max(p * item.first, q * item.second) } else { 0 }
+  claim p * item.first * share + q * item.second * (parts - share)
+    <= (p * first + q * second + top) * parts
+
+  mix_is_at_most_larger(p * item.first, q * item.second, share, parts)
+}
+
+proof fn workable_is_bounded(items: [Item], other: Division, p: Int, q: Int) {
+  require other.spares(items), p >= 0, q >= 0
+  decreases items.size
+  claim p * first_gets(items, other) + q * second_gets(items, other)
+    <= (
+      p * held_by_first(items, other) + q * held_by_second(items, other)
+        + highest_split(items, p, q)
+    ) * other.parts
+
+  if items.size > 0 {
+    workable_is_bounded(items[1..], other.rest(), p, q)
+    item_is_bounded(
+      items[0],
+      other.shares[0],
+      other.parts,
+      p,
+      q,
+      held_by_first(items, other) - held_by_first(items[1..], other.rest()),
+      held_by_second(items, other) - held_by_second(items[1..], other.rest()),
+      highest_split(items, p, q) - highest_split(items[1..], p, q),
+    )
+  }
+}
+
+// The highest weighted total of the divisions that keep to the allotment.
+spec fn highest_from(allotment: Allotment, ranking: [Item], p: Int, q: Int) -> Int {
+  p * first_total(allotment.first) + q * second_total(allotment.second) + highest(ranking, p, q)
+}
+
+spec fn is_under(score: Score, p: Int, q: Int, top: Int) -> Bool {
+  p * score.first + q * score.second <= top * score.unit
+}
+
+spec fn is_within(score: Score, allotment: Allotment, ranking: [Item]) -> Bool {
+  opaque
+  score.unit > 0 and every p in 0..101 {
+    every q in 0..101 {
+      is_under(score, p, q, highest_from(allotment, ranking, p, q))
+    }
+  }
+}
+
+proof fn workable_is_within(items: [Item], other: Division, allotment: Allotment, ranking: [Item]) {
+  require other.spares(items), is_permutation(ranking, items.filter(may_be_split))
+  require first_total(allotment.first) >= held_by_first(items, other)
+  require second_total(allotment.second) >= held_by_second(items, other)
+  claim is_within(score_from(items, other), allotment, ranking)
+
+  prove every p in 0..101 {
+    every q in 0..101 {
+      is_under(score_from(items, other), p, q, highest_from(allotment, ranking, p, q))
+    }
+  } by {
+    workable_is_bounded(items, other, p, q)
+    prove highest(ranking, p, q) == highest_split(items, p, q)
+    mul_monotonic(held_by_first(items, other), first_total(allotment.first), p)
+    mul_monotonic(held_by_second(items, other), second_total(allotment.second), q)
+    held = p * held_by_first(items, other) + q * held_by_second(items, other)
+    mul_monotonic(
+      held + highest_split(items, p, q),
+      highest_from(allotment, ranking, p, q),
+      other.parts,
+    )
+  }
+}
+
+// It's as fair as any division that keeps to the allotment, or to a worse one.
+pub spec fn completes(
+  settlement: Settlement,
+  allotment: Allotment,
+  ranking: [Item],
+  due: Entitlements,
+) -> Bool {
+  opaque
+  every other: Score {
+    if is_within(other, allotment, ranking) { is_no_less_fair(score_of(settlement), other, due) }
+  }
+}
+
+// `best` has the highest weighted total, and whoever is behind in it has no more to gain.
+proof fn highest_is_fairest(
+  best: Score,
+  other: Score,
+  p: Int,
+  q: Int,
+  top: Int,
+  due: Entitlements,
+) {
+  require best.unit > 0, other.unit > 0, p > 0, q > 0
+  require p * best.first + q * best.second == top * best.unit, is_under(other, p, q, top)
+  require best.first * due.second >= best.second * due.first
+    or other.first * best.unit <= best.first * other.unit
+  require best.first * due.second <= best.second * due.first
+    or other.second * best.unit <= best.second * other.unit
+  claim is_no_less_fair(best, other, due)
+
+  mul_monotonic(p * other.first + q * other.second, top * other.unit, best.unit)
+  prove p * (other.first * best.unit) + q * (other.second * best.unit)
+    <= p * (best.first * other.unit) + q * (best.second * other.unit)
+  scaling_keeps_order(other.first * best.unit, best.first * other.unit, p)
+  scaling_keeps_order(other.second * best.unit, best.second * other.unit, q)
+  no_gain_is_free(best, other, due)
+}
+
+// Where one party gains, the other loses, and the one who gains wasn't behind.
+pub proof fn no_gain_is_free(best: Score, other: Score, due: Entitlements) {
+  spec first_gain = other.first * best.unit - best.first * other.unit
+  spec second_gain = other.second * best.unit - best.second * other.unit
+
+  require best.unit > 0, other.unit > 0
+  require first_gain <= 0
+    or (second_gain < 0 and best.first * due.second >= best.second * due.first)
+  require second_gain <= 0
+    or (first_gain < 0 and best.first * due.second <= best.second * due.first)
+
+  claim is_no_less_fair(best, other, due)
+
+  lower_scales(best, due, other.unit)
+  lower_scales(other, due, best.unit)
+  scaling_keeps_order(best.first * due.second, best.second * due.first, other.unit)
+  scaling_keeps_order(other.first * best.unit, best.first * other.unit, due.second)
+  scaling_keeps_order(other.second * best.unit, best.second * other.unit, due.first)
+}
+
+// The first party has the allotment's items and `ranking[..cut]`, and a split item comes next.
+spec fn is_cut_at(settlement: Settlement, allotment: Allotment, ranking: [Item], cut: Int) -> Bool {
+  if not (0 <= cut <= ranking.size) { return false }
+  first = first_total(allotment.first) + first_total(ranking[..cut])
+  second = second_total(allotment.second) + second_total(ranking[cut..])
+  split = settlement.split
+    else return first_receives(settlement) == first and second_receives(settlement) == second
+  cut < ranking.size
+    and first_receives(settlement)
+      == first * unit_of(settlement) + ranking[cut].first * split.first.numerator
+    and second_receives(settlement)
+      == second * unit_of(settlement) - ranking[cut].second * split.first.numerator
+}
+
+proof fn following_is_cutting(
+  settlement: Settlement,
+  allotment: Allotment,
+  ranking: [Item],
+  cut: Int,
+) {
+  spec order = arranged(allotment, ranking)
+
+  require follows(settlement, order), hands_out(settlement, order)
+  require settlement.first.size == allotment.first.size + cut, 0 <= cut <= ranking.size
+  require settlement.split is none or cut < ranking.size
+
+  claim is_cut_at(settlement, allotment, ranking, cut)
+
+  at = settlement.first.size
+  prove settlement.first == order[..at] and order[..at] == allotment.first + ranking[..cut]
+  prove order[at..] == ranking[cut..] + allotment.second
+  prove first_total(settlement.first) == first_total(allotment.first) + first_total(ranking[..cut])
+  prove second_total(order[at..]) == second_total(allotment.second) + second_total(ranking[cut..])
+  if settlement.split is some(split) {
+    prove order[at..] == [split.item] + settlement.second and split.item == ranking[cut]
+    prove second_total(order[at..]) == split.item.second + second_total(settlement.second)
+  } else {
+    prove order[at..] == settlement.second
+  }
+}
+
+proof fn one_weight_takes_all(ranking: [Item]) {
+  require every item in ranking { may_be_split(item) }
+  claim highest(ranking, 1, 0) == first_total(ranking)
+    and highest(ranking, 0, 1) == second_total(ranking)
+  claim highest(ranking, 100, 1) == 100 * first_total(ranking)
+}
+
+proof fn cut_is_fairest(
+  settlement: Settlement,
+  allotment: Allotment,
+  ranking: [Item],
+  cut: Int,
+  other: Score,
+  due: Entitlements,
+) {
+  require is_ranked(ranking), every item in ranking { may_be_split(item) }
+  require is_cut_at(settlement, allotment, ranking, cut), is_within(other, allotment, ranking)
+  require not favors_second(settlement, due) or (settlement.split is none and cut == ranking.size)
+  require not favors_first(settlement, due) or (settlement.split is none and cut == 0)
+  claim is_no_less_fair(score_of(settlement), other, due)
+
+  best = score_of(settlement)
+  one_weight_takes_all(ranking)
+  prove is_under(other, 1, 0, highest_from(allotment, ranking, 1, 0))
+  prove is_under(other, 0, 1, highest_from(allotment, ranking, 0, 1))
+  if cut == ranking.size {
+    prove ranking[..cut] == ranking
+    highest_is_fairest(best, other, 100, 1, highest_from(allotment, ranking, 100, 1), due)
+  } else {
+    (p, q) = (ranking[cut].second, ranking[cut].first)
+    cut_is_highest(ranking, ranking, cut, p, q)
+    prove if cut == 0 { ranking[cut..] == ranking }
+    highest_is_fairest(best, other, p, q, highest_from(allotment, ranking, p, q), due)
+  }
+}
+
+pub proof fn stopping_completes(
+  settlement: Settlement,
+  allotment: Allotment,
+  ranking: [Item],
+  due: Entitlements,
+) {
+  spec order = arranged(allotment, ranking)
+  spec cut = settlement.first.size - allotment.first.size
+
+  require is_ranked(ranking), every item in ranking { may_be_split(item) }
+  require follows(settlement, order), hands_out(settlement, order)
+  require 0 <= cut <= ranking.size, settlement.split is none or cut < ranking.size
+  require not favors_second(settlement, due) or (settlement.split is none and cut == ranking.size)
+  require not favors_first(settlement, due) or (settlement.split is none and cut == 0)
+
+  claim completes(settlement, allotment, ranking, due)
+
+  following_is_cutting(settlement, allotment, ranking, cut)
+  prove every other: Score {
+    if is_within(other, allotment, ranking) { is_no_less_fair(score_of(settlement), other, due) }
+  } by {
+    cut_is_fairest(settlement, allotment, ranking, cut, other, due)
+  }
+}
+
+pub proof fn candidates_miss_nothing(
+  candidates: [Settlement],
+  allotments: [Allotment],
+  ranking: [Item],
+  items: [Item],
+  due: Entitlements,
+) {
+  spec whole = items.filter(stays_whole)
+
+  require adds_up(items), is_permutation(ranking, items.filter(may_be_split))
+  require all_allot(allotments, whole), cover(allotments, whole), candidates.size == allotments.size
+  require every at, allotment in allotments { completes(candidates[at], allotment, ranking, due) }
+
+  claim misses_nothing(candidates, items, due)
+
+  prove first_total(whole) <= 100 and second_total(whole) <= 100
+  prove every other: Division {
+    if other.spares(items) { has_as_fair(candidates, score_from(items, other), due) }
+  } by {
+    held_can_be_given(items, other)
+    (first, second) = (held_by_first(items, other), held_by_second(items, other))
+    prove offers_as_much(allotments, first, second)
+    if allotments.find_where(
+      allotment => allotment.first_points >= first and allotment.second_points >= second
+    ) is some(at) {
+      prove allots(allotments[at], whole)
+      workable_is_within(items, other, allotments[at], ranking)
+      prove is_no_less_fair(score_of(candidates[at]), score_from(items, other), due)
+    }
+  }
+}
+
+pub proof fn winners_miss_nothing(
+  winners: [Settlement],
+  candidates: [Settlement],
+  items: [Item],
+  due: Entitlements,
+) {
+  require misses_nothing(candidates, items, due)
+  require every candidate in candidates { has_as_fair(winners, score_of(candidate), due) }
+  claim misses_nothing(winners, items, due)
+
+  prove every other: Division {
+    if other.spares(items) { has_as_fair(winners, score_from(items, other), due) }
+  } by {
+    score = score_from(items, other)
+    prove has_as_fair(candidates, score, due)
+    if candidates.first_where(candidate => is_no_less_fair(score_of(candidate), score, due))
+        is some(candidate) {
+      prove has_as_fair(winners, score_of(candidate), due)
+      if winners.first_where(winner => is_no_less_fair(score_of(winner), score_of(candidate), due))
+          is some(winner) {
+        fairness_is_transitive(score_of(winner), score_of(candidate), score, due)
+      }
+    }
+  }
 }

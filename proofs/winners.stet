@@ -1,0 +1,139 @@
+// Why the settlements that are left are the fairest, and why there are at most two.
+import ../balance { Resolution }
+import ../dispute { Entitlements, Item }
+import ../rules {
+  Division, Score, adds_up, are_the_fairest, beats, favors_first, favors_second, first_gets,
+  has_as_fair, ideal_of, improves_on, is_fairest, is_no_less_fair, is_one_or_a_toss, is_workable,
+  lower_of, misses_nothing, raises_lower, resolves, score_from, score_of, second_gets,
+  is_improvement,
+}
+import ../settlement { Settlement }
+import ./completing { no_gain_is_free, winners_miss_nothing }
+import ./efficiency { highest, none_is_higher }
+import ./scores { are_rivals, fairer_is_no_lower, fairness_is_transitive, lower_scales }
+
+pub proof fn beating_is_strict(a: Score, b: Score, due: Entitlements) {
+  require a.unit > 0, b.unit > 0
+  claim beats(a, b, due) == (is_no_less_fair(a, b, due) and not is_no_less_fair(b, a, due))
+
+  if is_no_less_fair(a, b, due) { fairer_is_no_lower(a, b, due) }
+  if is_no_less_fair(b, a, due) { fairer_is_no_lower(b, a, due) }
+}
+
+// Whatever beat one of them would be matched by another, which would then be as fair as that one.
+proof fn rival_is_fairest(rivals: [Settlement], at: Int, items: [Item], due: Entitlements) {
+  require are_rivals(rivals, due), misses_nothing(rivals, items, due), 0 <= at < rivals.size
+  claim is_fairest(rivals[at], items, due)
+
+  own = score_of(rivals[at])
+  prove every other: Division {
+    if other.spares(items) { not beats(score_from(items, other), own, due) }
+  } by {
+    score = score_from(items, other)
+    prove has_as_fair(rivals, score, due)
+    beating_is_strict(score, own, due)
+    if rivals.find_where(rival => is_no_less_fair(score_of(rival), score, due)) is some(found) {
+      fairness_is_transitive(score_of(rivals[found]), score, own, due)
+      prove found == at or not is_no_less_fair(score_of(rivals[found]), own, due)
+    }
+  }
+}
+
+spec fn lead_of(score: Score, due: Entitlements) -> Int {
+  score.first * due.second - score.second * due.first
+}
+
+// Rivals have the same lower standing, so if one party were behind in both, the other would decide.
+proof fn rivals_favor_different_parties(a: Score, b: Score, due: Entitlements) {
+  require a.unit > 0, b.unit > 0, not is_no_less_fair(a, b, due), not is_no_less_fair(b, a, due)
+  claim (lead_of(a, due) > 0 and lead_of(b, due) < 0)
+    or (lead_of(a, due) < 0 and lead_of(b, due) > 0)
+
+  lower_scales(a, due, b.unit)
+  lower_scales(b, due, a.unit)
+  scaling_keeps_order(a.first * due.second, a.second * due.first, b.unit)
+  scaling_keeps_order(b.first * due.second, b.second * due.first, a.unit)
+  scaling_keeps_order(a.first * b.unit, b.first * a.unit, due.second)
+  scaling_keeps_order(a.second * b.unit, b.second * a.unit, due.first)
+}
+
+pub spec fn are_opposite(a: Settlement, b: Settlement, due: Entitlements) -> Bool {
+  (favors_first(a, due) and favors_second(b, due))
+    or (favors_second(a, due) and favors_first(b, due))
+}
+
+pub proof fn at_most_two_rivals(rivals: [Settlement], due: Entitlements) {
+  require are_rivals(rivals, due)
+  claim rivals.size <= 2 and if rivals.size == 2 { are_opposite(rivals[0], rivals[1], due) }
+
+  if rivals.size >= 2 {
+    rivals_favor_different_parties(score_of(rivals[0]), score_of(rivals[1]), due)
+  }
+
+  if rivals.size >= 3 {
+    rivals_favor_different_parties(score_of(rivals[0]), score_of(rivals[2]), due)
+    rivals_favor_different_parties(score_of(rivals[1]), score_of(rivals[2]), due)
+  }
+}
+
+pub proof fn rivals_are_the_fairest(rivals: [Settlement], items: [Item], due: Entitlements) {
+  require are_rivals(rivals, due), misses_nothing(rivals, items, due), is_one_or_a_toss(rivals, due)
+  require every rival in rivals { is_workable(rival, items) }
+  claim are_the_fairest(rivals, items, due)
+
+  prove every at, rival in rivals { is_fairest(rival, items, due) } by {
+    rival_is_fairest(rivals, at, items, due)
+  }
+}
+
+// A settlement that's reached is efficient, and whoever is behind in it has all of their points.
+pub proof fn reached_is_the_fairest(resolution: Resolution, items: [Item], due: Entitlements) {
+  require adds_up(items), resolves(resolution, items, due), resolution is not :indivisible(_)
+  claim are_the_fairest([ideal_of(resolution)], items, due)
+
+  reached = ideal_of(resolution)
+  best = score_of(reached)
+  prove every other: Division {
+    if other.spares(items) { has_as_fair([reached], score_from(items, other), due) }
+  } by {
+    prove not improves_on(other, items, best.first, best.second, best.unit)
+    nobody_gets_over_a_hundred(items, other)
+    no_gain_is_free(best, score_from(items, other), due)
+    prove is_no_less_fair(score_of([reached][0]), score_from(items, other), due)
+  }
+
+  rivals_are_the_fairest([reached], items, due)
+}
+
+proof fn nobody_gets_over_a_hundred(items: [Item], other: Division) {
+  require adds_up(items), other.divides(items)
+  claim first_gets(items, other) <= 100 * other.parts
+    and second_gets(items, other) <= 100 * other.parts
+
+  none_is_higher(items, other, 1, 0)
+  none_is_higher(items, other, 0, 1)
+}
+
+pub proof fn same_scores_are_the_fairest(
+  settlements: [Settlement],
+  rivals: [Settlement],
+  candidates: [Settlement],
+  items: [Item],
+  due: Entitlements,
+) {
+  require misses_nothing(candidates, items, due),
+    are_rivals(rivals, due),
+    is_one_or_a_toss(rivals, due)
+  require every candidate in candidates { has_as_fair(rivals, score_of(candidate), due) }
+  require settlements.size == rivals.size
+  require every at, settlement in settlements {
+    is_workable(settlement, items) and score_of(settlement) == score_of(rivals[at])
+  }
+
+  claim are_the_fairest(settlements, items, due)
+
+  prove every at, rival in rivals { score_of(settlements[at]) == score_of(rival) }
+
+  winners_miss_nothing(settlements, candidates, items, due)
+  rivals_are_the_fairest(settlements, items, due)
+}
