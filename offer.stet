@@ -1,6 +1,8 @@
 // A settlement that can be signed, and how it treats each party.
 import ./dispute { Entitlement, Entitlements, Party, total_points }
 import ./fraction { Fraction }
+import ./proofs/scores { share_is_by_value }
+import ./rules { first_receives, is_accurate, reports_its_points, second_receives, unit_of }
 import ./settlement { Settlement }
 import ./standing { who_is_behind }
 import ./wide { WideFraction }
@@ -23,8 +25,26 @@ pub fn offer_of(
   entitlements: Entitlements,
 ) -> Offer {
   claim result.settlement == old settlement
+  claim if reports_its_points(old settlement) { is_accurate(result, ideal, entitlements) }
 
   (first, second) = (settlement.first_points, settlement.second_points)
+  proof if reports_its_points(settlement) {
+    share_is_by_value(
+      first,
+      first_receives(settlement),
+      unit_of(settlement),
+      entitlements.first,
+      entitlements.second,
+    )
+    share_is_by_value(
+      second,
+      second_receives(settlement),
+      unit_of(settlement),
+      entitlements.second,
+      entitlements.first,
+    )
+  }
+
   Offer {
     behind: who_is_behind(settlement, entitlements),
     first_below_ideal: wide.shortfall(first, ideal.first_points),
@@ -36,5 +56,7 @@ pub fn offer_of(
 }
 
 fn is_full_share(points: Fraction, own: Entitlement, other: Entitlement) -> Bool {
+  claim result == (points.numerator * (own + other) >= 100 * own * points.denominator)
+
   not wide.is_less(points, i128(own) + other, fraction.whole(total_points), own)
 }

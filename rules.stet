@@ -429,3 +429,21 @@ pub spec fn are_the_fairest(settlements: [Settlement], items: [Item], due: Entit
 pub spec fn settlements_of(offers: [Offer]) -> [Settlement] {
   offers.map(offer => offer.settlement)
 }
+
+// What the offer says about its settlement is true.
+pub spec fn is_accurate(offer: Offer, ideal: Settlement, due: Entitlements) -> Bool {
+  opaque
+  settlement = offer.settlement
+  (total, unit) = (due.first + due.second, unit_of(settlement))
+  is_behind(offer.behind, settlement, due)
+    and is_shortfall(offer.first_below_ideal, settlement.first_points, ideal.first_points)
+    and is_shortfall(offer.second_below_ideal, settlement.second_points, ideal.second_points)
+    and offer.first_gets_share == (first_receives(settlement) * total >= 100 * due.first * unit)
+    and offer.second_gets_share == (second_receives(settlement) * total >= 100 * due.second * unit)
+}
+
+// The offers are measured against the resolution's ideal. If that's reached, it's the only offer.
+pub spec fn agrees_with(offers: [Offer], resolution: Resolution, due: Entitlements) -> Bool {
+  (every offer in offers { is_accurate(offer, ideal_of(resolution), due) })
+    and (resolution is :indivisible(_) or settlements_of(offers) == [ideal_of(resolution)])
+}

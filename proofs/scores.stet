@@ -197,3 +197,12 @@ pub proof fn newcomer_takes_over(
     }
   }
 }
+
+pub proof fn share_is_by_value(points: Fraction, received: Int, unit: Int, own: Int, other: Int) {
+  require unit > 0, has_value(points, received, unit)
+  claim (points.numerator * (own + other) >= 100 * own * points.denominator)
+    == (received * (own + other) >= 100 * own * unit)
+
+  scaling_keeps_order(points.numerator * (own + other), 100 * own * points.denominator, unit)
+  scaling_keeps_order(received * (own + other), 100 * own * unit, points.denominator)
+}
