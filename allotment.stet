@@ -1,7 +1,7 @@
 // The ways to hand out the items that are never split.
 import ./dispute { Item, Points }
 import ./proofs/allotting {
-  adds_to_first, adds_to_second, all_allot, cover, offers_as_much, one_more_item, there_is_room,
+  adds_to_first, adds_to_second, all_allot, cover, one_more_item, there_is_room,
 }
 import ./rules { first_total, second_total }
 

@@ -1,9 +1,8 @@
 // The curve of efficient trade-offs.
-import ./dispute { Item, Points, WrongTotal, check_totals, total_points }
+import ./dispute { Item, Points, WrongTotal, check_totals }
 import ./ranking { is_ranked, rank }
 import ./rules {
-  adds_up, explains, first_total, has_right_points, is_trade, keeps_listed_order, second_total,
-  spans,
+  adds_up, explains, first_total, has_right_points, is_trade, keeps_listed_order, spans,
 }
 
 // A whole-item division, in which the first party has `ranking[..cut]` and the second has the rest.

@@ -6,10 +6,11 @@ import ./proofs/divisions { sharing_everything }
 import ./proofs/divisors { euclid_is_greatest, euclid_scales }
 import ./proofs/unavoidable { same_points_are_in_reach }
 import ./proofs/uniqueness { resolutions_agree, same_value_is_equal }
+import ./proofs/winners { the_fairest_are_unique }
 import ./rules {
-  Division, adds_up, first_gets, first_receives, first_total, have_same_points, ideal_of,
-  improves_on, is_efficient, is_improvement, is_out_of_reach, matches, reports_its_points, resolves,
-  second_gets, second_receives, second_total, unit_of,
+  Division, adds_up, first_receives, have_same_points, ideal_of, is_efficient, is_improvement,
+  is_out_of_reach, matches, reports_its_points, resolves, second_receives, settlements_of,
+  show_same_points, unit_of,
 }
 import ./settlement { Settlement }
 import ./settling { Resolution, fairest, settle, trade_offs }
@@ -68,6 +69,23 @@ pub proof fn order_never_changes_the_points(items: [Item], relisted: [Item], due
     settle(items, due).resolution,
     items,
     settle(relisted, due).resolution,
+    relisted,
+    due,
+  )
+}
+
+// The offers are as many, and have the same points in the same order.
+pub proof fn order_never_changes_the_fairest(items: [Item], relisted: [Item], due: Entitlements) {
+  require adds_up(items), is_permutation(relisted, items)
+  claim show_same_points(
+    settlements_of(fairest(items, due)),
+    settlements_of(fairest(relisted, due)),
+  )
+
+  the_fairest_are_unique(
+    settlements_of(fairest(items, due)),
+    items,
+    settlements_of(fairest(relisted, due)),
     relisted,
     due,
   )

@@ -447,3 +447,9 @@ pub spec fn agrees_with(offers: [Offer], resolution: Resolution, due: Entitlemen
   (every offer in offers { is_accurate(offer, ideal_of(resolution), due) })
     and (resolution is :indivisible(_) or settlements_of(offers) == [ideal_of(resolution)])
 }
+
+pub spec fn show_same_points(a: [Settlement], b: [Settlement]) -> Bool {
+  a.size == b.size and every at in 0..a.size {
+    a[at].first_points == b[at].first_points and a[at].second_points == b[at].second_points
+  }
+}

@@ -15,9 +15,9 @@ import ./proofs/regrouping { is_in_order, second_try_matches, split_is_partway }
 import ./proofs/unavoidable { ideal_is_out_of_reach }
 import ./proofs/winners { reached_is_the_fairest }
 import ./rules {
-  adds_up, agrees_with, explains, follows, ideal_of, is_frontier, is_in_ratio_order,
-  is_out_of_reach, are_the_fairest, settlements_of, keeps_listed_order, reorders_only_to_spare,
-  resolves, second_wants_all_it_gets, spans,
+  adds_up, agrees_with, are_the_fairest, explains, follows, ideal_of, is_frontier,
+  is_in_ratio_order, is_out_of_reach, keeps_listed_order, reorders_only_to_spare, resolves,
+  second_wants_all_it_gets, settlements_of, spans,
 }
 import ./settlement
 import ./ties

@@ -2,7 +2,7 @@
 import ./dispute { Entitlement, Entitlements, Party }
 import ./fraction { Fraction }
 import ./proofs/scores {
-  are_rivals, outlasting, newcomer_takes_over, fairness_is_by_value, lower_factor, lower_points,
+  are_rivals, fairness_is_by_value, lower_factor, lower_points, newcomer_takes_over, outlasting,
   standings_compare,
 }
 import ./rules { has_as_fair, is_behind, is_no_less_fair, reports_its_points, score_of }

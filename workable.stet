@@ -6,23 +6,21 @@ import ./allotment { Allotment, efficient_allotments }
 import ./balance { balance, ideal_settlement }
 import ./curve { Curve, corner_at }
 import ./dispute { Entitlements, Item, Party }
-import ./ranking { is_ranked, rank }
-import ./rules {
-  adds_up, are_the_fairest, has_as_fair, is_one_or_a_toss, is_workable, is_no_less_fair, score_of,
-  reports_its_points,
-}
 import ./proofs/completing {
   arranged, candidates_miss_nothing, completes, only_unwanted_are_left_out, stopping_completes,
   unwanted_change_nothing, wanted,
 }
-import ./proofs/winners { at_most_two_rivals, same_scores_are_the_fairest }
+import ./proofs/completing { arranged, only_unwanted_are_left_out, unwanted_change_nothing, wanted }
 import ./proofs/scores { are_rivals }
+import ./proofs/winners { at_most_two_rivals, same_scores_are_the_fairest }
+import ./ranking { is_ranked, rank }
 import ./ranking { is_ranked, rank }
 import ./rules {
-  adds_up, are_the_fairest, has_as_fair, is_one_or_a_toss, is_workable, is_no_less_fair, score_of,
-  reports_its_points,
+  adds_up, are_the_fairest, is_one_or_a_toss, is_workable, reports_its_points, score_of,
 }
-import ./proofs/completing { arranged, only_unwanted_are_left_out, unwanted_change_nothing, wanted }
+import ./rules {
+  adds_up, are_the_fairest, is_one_or_a_toss, is_workable, reports_its_points, score_of,
+}
 import ./settlement { Settlement }
 import ./standing { fairest_of, who_is_behind }
 

@@ -8,9 +8,9 @@ import ../allotment { Allotment }
 import ../dispute { Entitlements, Item }
 import ../ranking { is_ranked }
 import ../rules {
-  Division, Score, adds_up, first_gets, first_receives, first_total, favors_first, favors_second,
-  follows, hands_out, has_as_fair, is_no_less_fair, lower_of, matches, misses_nothing, score_from,
-  score_of, second_gets, second_receives, second_total, unit_of,
+  Division, Score, adds_up, favors_first, favors_second, first_gets, first_receives, first_total,
+  follows, hands_out, has_as_fair, is_no_less_fair, misses_nothing, score_from, score_of,
+  second_gets, second_receives, second_total, unit_of,
 }
 import ../settlement { Settlement }
 import ../workable { is_unwanted, may_be_split, stays_whole }

@@ -1,5 +1,5 @@
 // Why the point between two corners is efficient, and matches the entitlements.
-import ../curve { Corner, Curve, moves_one_item }
+import ../curve { Corner, Curve }
 import ../dispute { Entitlements, Item }
 import ../fraction { Fraction }
 import ../ranking { is_ranked }
@@ -8,7 +8,7 @@ import ../rules {
   matches, reports_its_points,
 }
 import ../settlement { Settlement }
-import ./efficiency { cut_is_highest, highest, highest_is_efficient }
+import ./efficiency { cut_is_highest, highest_is_efficient }
 
 // The corners go one trade at a time, from anywhere to anywhere.
 pub spec fn is_stretch(curve: Curve) -> Bool {

@@ -2,8 +2,8 @@
 import ../dispute { Entitlements }
 import ../fraction { Fraction }
 import ../rules {
-  Score, has_as_fair, has_value, raises_lower, is_no_less_fair, lower_of, favors_first,
-  favors_second, reports_its_points, score_of,
+  Score, favors_first, favors_second, has_as_fair, has_value, is_no_less_fair, lower_of,
+  raises_lower, reports_its_points, score_of,
 }
 import ../settlement { Settlement }
 

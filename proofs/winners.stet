@@ -4,13 +4,14 @@ import ../dispute { Entitlements, Item }
 import ../rules {
   Division, Score, adds_up, are_the_fairest, beats, favors_first, favors_second, first_gets,
   has_as_fair, ideal_of, improves_on, is_fairest, is_no_less_fair, is_one_or_a_toss, is_workable,
-  lower_of, misses_nothing, raises_lower, resolves, score_from, score_of, second_gets,
-  is_improvement,
+  misses_nothing, resolves, score_from, score_of, second_gets, show_same_points,
 }
 import ../settlement { Settlement }
 import ./completing { no_gain_is_free, winners_miss_nothing }
-import ./efficiency { highest, none_is_higher }
+import ./divisions { division_of }
+import ./efficiency { none_is_higher }
 import ./scores { are_rivals, fairer_is_no_lower, fairness_is_transitive, lower_scales }
+import ./uniqueness { same_value_is_equal }
 
 pub proof fn beating_is_strict(a: Score, b: Score, due: Entitlements) {
   require a.unit > 0, b.unit > 0
@@ -136,4 +137,72 @@ pub proof fn same_scores_are_the_fairest(
 
   winners_miss_nothing(settlements, candidates, items, due)
   rivals_are_the_fairest(settlements, items, due)
+}
+
+spec fn are_alike(a: Settlement, b: Settlement, due: Entitlements) -> Bool {
+  a.first_points == b.first_points
+    and a.second_points == b.second_points
+    and favors_first(a, due) == favors_first(b, due)
+    and favors_second(a, due) == favors_second(b, due)
+}
+
+proof fn equally_fair_is_equal(a: Score, b: Score, due: Entitlements) {
+  require a.unit > 0, b.unit > 0, is_no_less_fair(b, a, due), not beats(b, a, due)
+  claim a.first * b.unit == b.first * a.unit and a.second * b.unit == b.second * a.unit
+  claim (lead_of(a, due) > 0) == (lead_of(b, due) > 0)
+    and (lead_of(a, due) < 0) == (lead_of(b, due) < 0)
+
+  prove a.first * b.unit == b.first * a.unit and a.second * b.unit == b.second * a.unit
+  prove lead_of(a, due) * b.unit == lead_of(b, due) * a.unit
+
+  scaling_keeps_order(lead_of(a, due), 0, b.unit)
+  scaling_keeps_order(lead_of(b, due), 0, a.unit)
+}
+
+// Each is a workable division of the other's list, so one of the others is as fair, and no fairer.
+proof fn fairest_has_a_twin(
+  own: Settlement,
+  items: [Item],
+  others: [Settlement],
+  relisted: [Item],
+  due: Entitlements,
+) {
+  require is_workable(own, items), is_fairest(own, items, due)
+  require are_the_fairest(others, relisted, due), is_permutation(relisted, items)
+  claim any other in others { are_alike(own, other, due) }
+
+  a = score_of(own)
+  prove is_workable(own, relisted)
+  prove score_from(relisted, division_of(own, relisted)) == a
+    and division_of(own, relisted).spares(relisted)
+  prove has_as_fair(others, a, due)
+  if others.first_where(other => is_no_less_fair(score_of(other), a, due)) is some(twin) {
+    b = score_of(twin)
+    prove is_workable(twin, items)
+    prove score_from(items, division_of(twin, items)) == b
+      and division_of(twin, items).spares(items)
+    prove not beats(b, a, due)
+    equally_fair_is_equal(a, b, due)
+    same_value_is_equal(own.first_points, a.first, a.unit, twin.first_points, b.first, b.unit)
+    same_value_is_equal(own.second_points, a.second, a.unit, twin.second_points, b.second, b.unit)
+    prove are_alike(own, twin, due)
+  }
+}
+
+pub proof fn the_fairest_are_unique(
+  a: [Settlement],
+  items: [Item],
+  b: [Settlement],
+  relisted: [Item],
+  due: Entitlements,
+) {
+  require are_the_fairest(a, items, due),
+    are_the_fairest(b, relisted, due),
+    is_permutation(relisted, items)
+  claim show_same_points(a, b)
+
+  fairest_has_a_twin(a[0], items, b, relisted, due)
+  fairest_has_a_twin(a[a.size - 1], items, b, relisted, due)
+  fairest_has_a_twin(b[0], relisted, a, items, due)
+  fairest_has_a_twin(b[b.size - 1], relisted, a, items, due)
 }
