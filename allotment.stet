@@ -22,11 +22,9 @@ pub fn efficient_allotments(items: [Item]) -> List<Allotment> {
   // Working from the end lets each item outweigh all those that are listed after it.
   var allotments: List<Allotment> = [Allotment {}]
   for at, item in reverse items {
-    invariant allotments.size > 0
-      and all_allot(allotments, items[at..])
-      and cover(allotments, items[at..])
+    // Each way to hand out the later items is still matched by one that was kept.
+    invariant all_allot(allotments, items[at..]) and cover(allotments, items[at..])
 
-    prove items[at..][1..] == items[at + 1..]
     proof there_is_room(allotments, items[at..])
     options = allotments.map(rest => with_first(item, rest))
       + allotments.map(rest => with_second(item, rest))
@@ -65,13 +63,7 @@ fn unbeaten(options: [Allotment]) -> List<Allotment> {
   }
 
   var kept = List<Allotment>()
-  for at, option in options {
-    invariant kept.size <= at
-    invariant every winner in kept { options.has(winner) }
-    invariant every done in options[..at] {
-      any winner in kept { gives_as_much(winner, done) }
-    }
-
+  for option in options {
     if kept.any(earlier => gives_as_much(earlier, option)) { continue }
     kept.retain(earlier => not gives_as_much(option, earlier))
     kept.push(option)

@@ -65,7 +65,6 @@ pub fn balance(curve: Curve, entitlements: Entitlements, items: ProofOnly<[Item]
   if item.is_divisible { return :matched(ideal) }
 
   prove ranking[..after.cut] == ideal.first + [item] and ranking[after.cut..] == ideal.second
-  prove ranking[before.cut..] == [item] + ideal.second
   :indivisible(Alternatives {
     item,
     ideal,

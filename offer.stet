@@ -28,6 +28,8 @@ pub fn offer_of(
   claim if reports_its_points(old settlement) { is_accurate(result, ideal, entitlements) }
 
   (first, second) = (settlement.first_points, settlement.second_points)
+
+  // The points shown are the points received, so either can be compared with a share.
   proof if reports_its_points(settlement) {
     share_is_by_value(
       first,

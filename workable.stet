@@ -8,16 +8,11 @@ import ./curve { Curve, corner_at }
 import ./dispute { Entitlements, Item, Party }
 import ./proofs/completing {
   arranged, candidates_miss_nothing, completes, only_unwanted_are_left_out, stopping_completes,
-  unwanted_change_nothing, wanted,
+  wanted,
 }
-import ./proofs/completing { arranged, only_unwanted_are_left_out, unwanted_change_nothing, wanted }
 import ./proofs/scores { are_rivals }
 import ./proofs/winners { at_most_two_rivals, same_scores_are_the_fairest }
 import ./ranking { is_ranked, rank }
-import ./ranking { is_ranked, rank }
-import ./rules {
-  adds_up, are_the_fairest, is_one_or_a_toss, is_workable, reports_its_points, score_of,
-}
 import ./rules {
   adds_up, are_the_fairest, is_one_or_a_toss, is_workable, reports_its_points, score_of,
 }
@@ -41,7 +36,6 @@ pub fn fairest_workable(items: [Item], entitlements: Entitlements) -> List<Settl
   }
 
   candidates = allotments.map(allotment => completed(allotment, ranking, entitlements))
-
   prove every candidate in candidates {
     reports_its_points(candidate) and is_workable(candidate, wanted(items))
   }
@@ -72,7 +66,6 @@ fn with_unwanted(settlement: Settlement, items: [Item]) -> Settlement {
   proved require is_workable(settlement, wanted(items))
   claim is_workable(result, items) and score_of(result) == score_of(settlement)
 
-  proof unwanted_change_nothing(items)
   Settlement { ..settlement, first: settlement.first + items.filter(is_unwanted) }
 }
 

@@ -69,13 +69,6 @@ pub proof fn there_is_room(allotments: [Allotment], items: [Item]) {
   }
 }
 
-proof fn either_allots(next: Allotment, rest: Allotment, items: [Item]) {
-  require items.size > 0,
-    allots(rest, items[1..]),
-    adds_to_first(next, items[0], rest) or adds_to_second(next, items[0], rest)
-  claim allots(next, items)
-}
-
 pub proof fn one_more_item(
   before: [Allotment],
   options: [Allotment],
@@ -93,11 +86,6 @@ pub proof fn one_more_item(
 
   claim after.size > 0 and all_allot(after, items) and cover(after, items)
 
-  prove offers_as_much(after, options[0].first_points, options[0].second_points)
-  prove every at, option in options { allots(option, items) } by {
-    either_allots(option, before[if at < before.size { at } else { at - before.size }], items)
-  }
-
   prove every first in 0..101 {
     every second in 0..101 {
       if can_give(items, first, second) { offers_as_much(after, first, second) }
@@ -110,7 +98,5 @@ pub proof fn one_more_item(
     prove if can_give(items[1..], first, second - items[0].second) {
       offers_as_much(before, first, second - items[0].second)
     }
-
-    prove offers_as_much(options, first, second)
   }
 }

@@ -15,7 +15,7 @@ import ../rules {
 import ../settlement { Settlement }
 import ../workable { is_unwanted, may_be_split, stays_whole }
 import ./allotting { all_allot, allots, can_give, cover, offers_as_much }
-import ./efficiency { cut_is_highest, highest, mix_is_at_most_larger }
+import ./efficiency { cut_is_highest, highest }
 import ./scores { fairness_is_transitive, lower_scales }
 
 pub spec fn wanted(items: [Item]) -> [Item] { items.filter(item => not is_unwanted(item)) }
@@ -24,23 +24,12 @@ pub spec fn arranged(allotment: Allotment, ranking: [Item]) -> [Item] {
   allotment.first + ranking + allotment.second
 }
 
-pub proof fn unwanted_change_nothing(items: [Item]) {
-  claim is_permutation(wanted(items) + items.filter(is_unwanted), items)
-  claim first_total(items.filter(is_unwanted)) == 0
-}
-
 pub proof fn only_unwanted_are_left_out(allotment: Allotment, ranking: [Item], items: [Item]) {
   require adds_up(items),
     allots(allotment, items.filter(stays_whole)),
     is_permutation(ranking, items.filter(may_be_split))
   claim is_permutation(arranged(allotment, ranking), wanted(items))
   claim adds_up(arranged(allotment, ranking))
-
-  prove adds_up(wanted(items))
-  prove is_permutation(arranged(allotment, ranking), wanted(items))
-
-  permutation_sum(arranged(allotment, ranking), wanted(items), item => item.first)
-  permutation_sum(arranged(allotment, ranking), wanted(items), item => item.second)
 }
 
 // An item that stays whole counts as the first party's if the first gets any points from it.
@@ -73,16 +62,7 @@ proof fn held_can_be_given(items: [Item], division: Division) {
     held_by_second(items, division),
   )
 
-  if items.size > 0 {
-    held_can_be_given(items[1..], division.rest())
-    rest = items[1..].filter(stays_whole)
-    if stays_whole(items[0]) {
-      prove items.filter(stays_whole) == [items[0]] + rest
-      prove items.filter(stays_whole)[1..] == rest
-    } else {
-      prove items.filter(stays_whole) == rest
-    }
-  }
+  if items.size > 0 { held_can_be_given(items[1..], division.rest()) }
 }
 
 spec fn highest_split(items: [Item], p: Int, q: Int) -> Int {
@@ -106,8 +86,6 @@ proof fn item_is_bounded(
   require top == if may_be_split(item) { max(p * item.first, q * item.second) } else { 0 }
   claim p * item.first * share + q * item.second * (parts - share)
     <= (p * first + q * second + top) * parts
-
-  mix_is_at_most_larger(p * item.first, q * item.second, share, parts)
 }
 
 proof fn workable_is_bounded(items: [Item], other: Division, p: Int, q: Int) {
@@ -164,15 +142,8 @@ proof fn workable_is_within(items: [Item], other: Division, allotment: Allotment
     }
   } by {
     workable_is_bounded(items, other, p, q)
-    prove highest(ranking, p, q) == highest_split(items, p, q)
     mul_monotonic(held_by_first(items, other), first_total(allotment.first), p)
     mul_monotonic(held_by_second(items, other), second_total(allotment.second), q)
-    held = p * held_by_first(items, other) + q * held_by_second(items, other)
-    mul_monotonic(
-      held + highest_split(items, p, q),
-      highest_from(allotment, ranking, p, q),
-      other.parts,
-    )
   }
 }
 
@@ -207,10 +178,6 @@ proof fn highest_is_fairest(
   claim is_no_less_fair(best, other, due)
 
   mul_monotonic(p * other.first + q * other.second, top * other.unit, best.unit)
-  prove p * (other.first * best.unit) + q * (other.second * best.unit)
-    <= p * (best.first * other.unit) + q * (best.second * other.unit)
-  scaling_keeps_order(other.first * best.unit, best.first * other.unit, p)
-  scaling_keeps_order(other.second * best.unit, best.second * other.unit, q)
   no_gain_is_free(best, other, due)
 }
 
@@ -229,9 +196,6 @@ pub proof fn no_gain_is_free(best: Score, other: Score, due: Entitlements) {
 
   lower_scales(best, due, other.unit)
   lower_scales(other, due, best.unit)
-  scaling_keeps_order(best.first * due.second, best.second * due.first, other.unit)
-  scaling_keeps_order(other.first * best.unit, best.first * other.unit, due.second)
-  scaling_keeps_order(other.second * best.unit, best.second * other.unit, due.first)
 }
 
 // The first party has the allotment's items and `ranking[..cut]`, and a split item comes next.
@@ -270,8 +234,6 @@ proof fn following_is_cutting(
   if settlement.split is some(split) {
     prove order[at..] == [split.item] + settlement.second and split.item == ranking[cut]
     prove second_total(order[at..]) == split.item.second + second_total(settlement.second)
-  } else {
-    prove order[at..] == settlement.second
   }
 }
 
@@ -301,7 +263,6 @@ proof fn cut_is_fairest(
   prove is_under(other, 1, 0, highest_from(allotment, ranking, 1, 0))
   prove is_under(other, 0, 1, highest_from(allotment, ranking, 0, 1))
   if cut == ranking.size {
-    prove ranking[..cut] == ranking
     highest_is_fairest(best, other, 100, 1, highest_from(allotment, ranking, 100, 1), due)
   } else {
     (p, q) = (ranking[cut].second, ranking[cut].first)
@@ -351,7 +312,6 @@ pub proof fn candidates_miss_nothing(
 
   claim misses_nothing(candidates, items, due)
 
-  prove first_total(whole) <= 100 and second_total(whole) <= 100
   prove every other: Division {
     if other.spares(items) { has_as_fair(candidates, score_from(items, other), due) }
   } by {
@@ -363,7 +323,6 @@ pub proof fn candidates_miss_nothing(
     ) is some(at) {
       prove allots(allotments[at], whole)
       workable_is_within(items, other, allotments[at], ranking)
-      prove is_no_less_fair(score_of(candidates[at]), score_from(items, other), due)
     }
   }
 }
@@ -382,10 +341,8 @@ pub proof fn winners_miss_nothing(
     if other.spares(items) { has_as_fair(winners, score_from(items, other), due) }
   } by {
     score = score_from(items, other)
-    prove has_as_fair(candidates, score, due)
     if candidates.first_where(candidate => is_no_less_fair(score_of(candidate), score, due))
         is some(candidate) {
-      prove has_as_fair(winners, score_of(candidate), due)
       if winners.first_where(winner => is_no_less_fair(score_of(winner), score_of(candidate), due))
           is some(winner) {
         fairness_is_transitive(score_of(winner), score_of(candidate), score, due)

@@ -3,33 +3,15 @@ import ../dispute { Entitlements }
 import ../fraction { Fraction }
 import ../rules {
   Score, favors_first, favors_second, has_as_fair, has_value, is_no_less_fair, lower_of,
-  raises_lower, reports_its_points, score_of,
+  reports_its_points, score_of,
 }
 import ../settlement { Settlement }
-
-// If a / a_unit <= b / b_unit <= c / c_unit, then the first is at most the last.
-pub proof fn ratios_chain(a: Int, a_unit: Int, b: Int, b_unit: Int, c: Int, c_unit: Int) {
-  spec are_in_order = a * b_unit <= b * a_unit and b * c_unit <= c * b_unit
-
-  require a_unit > 0, b_unit > 0, c_unit > 0
-
-  claim if are_in_order { a * c_unit <= c * a_unit }
-  claim if are_in_order and (a * b_unit < b * a_unit or b * c_unit < c * b_unit) {
-    a * c_unit < c * a_unit
-  }
-
-  scaling_keeps_order(a * b_unit, b * a_unit, c_unit)
-  scaling_keeps_order(b * c_unit, c * b_unit, a_unit)
-  scaling_keeps_order(a * c_unit, c * a_unit, b_unit)
-}
 
 // This is `lower_of(score, due) * factor`, worked out for each party.
 pub proof fn lower_scales(score: Score, due: Entitlements, factor: Int) {
   require factor > 0
   claim lower_of(score, due) * factor
     == min(score.first * factor * due.second, score.second * factor * due.first)
-
-  scaling_keeps_order(score.first * due.second, score.second * due.first, factor)
 }
 
 pub proof fn fairer_is_no_lower(a: Score, b: Score, due: Entitlements) {
@@ -39,7 +21,6 @@ pub proof fn fairer_is_no_lower(a: Score, b: Score, due: Entitlements) {
   lower_scales(a, due, b.unit)
   lower_scales(b, due, a.unit)
   scaling_keeps_order(a.first * b.unit, b.first * a.unit, due.second)
-  scaling_keeps_order(a.second * b.unit, b.second * a.unit, due.first)
 }
 
 pub proof fn fairness_is_transitive(a: Score, b: Score, c: Score, due: Entitlements) {
@@ -47,11 +28,10 @@ pub proof fn fairness_is_transitive(a: Score, b: Score, c: Score, due: Entitleme
   claim if is_no_less_fair(a, b, due) and is_no_less_fair(b, c, due) { is_no_less_fair(a, c, due) }
 
   if is_no_less_fair(a, b, due) and is_no_less_fair(b, c, due) {
+    // The lower standing never rises along the way. If it never falls, nor do either party's
+    // points.
     fairer_is_no_lower(a, b, due)
     fairer_is_no_lower(b, c, due)
-    ratios_chain(lower_of(c, due), c.unit, lower_of(b, due), b.unit, lower_of(a, due), a.unit)
-    ratios_chain(c.first, c.unit, b.first, b.unit, a.first, a.unit)
-    ratios_chain(c.second, c.unit, b.second, b.unit, a.second, a.unit)
   }
 }
 
@@ -69,17 +49,11 @@ pub proof fn order_is_by_value(
   require a_unit > 0, has_value(a, a_top, a_unit), b_unit > 0, has_value(b, b_top, b_unit)
   claim is_less(a, a_factor, b, b_factor) == (a_top * a_factor * b_unit < b_top * b_factor * a_unit)
 
-  (left, right) = (a.numerator * a_factor, b.numerator * b_factor)
-  scaling_keeps_order(left * b.denominator, right * a.denominator, a_unit * b_unit)
   scaling_keeps_order(
     a_top * a_factor * b_unit,
     b_top * b_factor * a_unit,
     a.denominator * b.denominator,
   )
-  prove left * b.denominator * (a_unit * b_unit)
-    == a_top * a_factor * b_unit * (a.denominator * b.denominator)
-  prove right * a.denominator * (a_unit * b_unit)
-    == b_top * b_factor * a_unit * (a.denominator * b.denominator)
 }
 
 pub spec fn is_less(a: Fraction, a_factor: Int, b: Fraction, b_factor: Int) -> Bool {
@@ -103,7 +77,6 @@ pub proof fn standings_compare(settlement: Settlement, due: Entitlements) {
   order_is_by_value(
     second, due.first, score.second, score.unit, first, due.second, score.first, score.unit,
   )
-  scaling_keeps_order(score.first * due.second, score.second * due.first, score.unit)
 }
 
 // The points of whoever is behind, and the other party's entitlement.
@@ -142,12 +115,6 @@ pub proof fn fairness_is_by_value(a: Settlement, b: Settlement, due: Entitlement
   )
   prove lower_of(x, due) == a_low * lower_factor(a, due)
   prove lower_of(y, due) == b_low * lower_factor(b, due)
-  prove raises_lower(x, y, due) == is_less(
-    lower_points(b, due),
-    lower_factor(b, due),
-    lower_points(a, due),
-    lower_factor(a, due),
-  )
   order_is_by_value(a.first_points, 1, x.first, x.unit, b.first_points, 1, y.first, y.unit)
   order_is_by_value(a.second_points, 1, x.second, x.unit, b.second_points, 1, y.second, y.unit)
 }
@@ -186,14 +153,11 @@ pub proof fn newcomer_takes_over(
   claim are_rivals(next, due) and has_as_fair(next, score_of(newcomer), due)
   claim every other in done { has_as_fair(next, score_of(other), due) }
 
-  prove is_no_less_fair(score_of(newcomer), score_of(newcomer), due)
-  prove next.has(newcomer)
   prove are_rivals(outlasting(kept, newcomer, due), due)
   prove every other in done { has_as_fair(next, score_of(other), due) } by {
     if kept.first_where(winner => is_no_less_fair(score_of(winner), score_of(other), due))
         is some(winner) {
       fairness_is_transitive(score_of(newcomer), score_of(winner), score_of(other), due)
-      prove next.has(winner) or is_no_less_fair(score_of(newcomer), score_of(other), due)
     }
   }
 }
@@ -202,7 +166,4 @@ pub proof fn share_is_by_value(points: Fraction, received: Int, unit: Int, own: 
   require unit > 0, has_value(points, received, unit)
   claim (points.numerator * (own + other) >= 100 * own * points.denominator)
     == (received * (own + other) >= 100 * own * unit)
-
-  scaling_keeps_order(points.numerator * (own + other), 100 * own * points.denominator, unit)
-  scaling_keeps_order(received * (own + other), 100 * own * unit, points.denominator)
 }

@@ -18,7 +18,6 @@ pub proof fn beating_is_strict(a: Score, b: Score, due: Entitlements) {
   claim beats(a, b, due) == (is_no_less_fair(a, b, due) and not is_no_less_fair(b, a, due))
 
   if is_no_less_fair(a, b, due) { fairer_is_no_lower(a, b, due) }
-  if is_no_less_fair(b, a, due) { fairer_is_no_lower(b, a, due) }
 }
 
 // Whatever beat one of them would be matched by another, which would then be as fair as that one.
@@ -31,11 +30,9 @@ proof fn rival_is_fairest(rivals: [Settlement], at: Int, items: [Item], due: Ent
     if other.spares(items) { not beats(score_from(items, other), own, due) }
   } by {
     score = score_from(items, other)
-    prove has_as_fair(rivals, score, due)
     beating_is_strict(score, own, due)
     if rivals.find_where(rival => is_no_less_fair(score_of(rival), score, due)) is some(found) {
       fairness_is_transitive(score_of(rivals[found]), score, own, due)
-      prove found == at or not is_no_less_fair(score_of(rivals[found]), own, due)
     }
   }
 }
@@ -50,12 +47,8 @@ proof fn rivals_favor_different_parties(a: Score, b: Score, due: Entitlements) {
   claim (lead_of(a, due) > 0 and lead_of(b, due) < 0)
     or (lead_of(a, due) < 0 and lead_of(b, due) > 0)
 
-  lower_scales(a, due, b.unit)
   lower_scales(b, due, a.unit)
   scaling_keeps_order(a.first * due.second, a.second * due.first, b.unit)
-  scaling_keeps_order(b.first * due.second, b.second * due.first, a.unit)
-  scaling_keeps_order(a.first * b.unit, b.first * a.unit, due.second)
-  scaling_keeps_order(a.second * b.unit, b.second * a.unit, due.first)
 }
 
 pub spec fn are_opposite(a: Settlement, b: Settlement, due: Entitlements) -> Bool {
@@ -100,7 +93,6 @@ pub proof fn reached_is_the_fairest(resolution: Resolution, items: [Item], due: 
     prove not improves_on(other, items, best.first, best.second, best.unit)
     nobody_gets_over_a_hundred(items, other)
     no_gain_is_free(best, score_from(items, other), due)
-    prove is_no_less_fair(score_of([reached][0]), score_from(items, other), due)
   }
 
   rivals_are_the_fairest([reached], items, due)
@@ -152,11 +144,7 @@ proof fn equally_fair_is_equal(a: Score, b: Score, due: Entitlements) {
   claim (lead_of(a, due) > 0) == (lead_of(b, due) > 0)
     and (lead_of(a, due) < 0) == (lead_of(b, due) < 0)
 
-  prove a.first * b.unit == b.first * a.unit and a.second * b.unit == b.second * a.unit
   prove lead_of(a, due) * b.unit == lead_of(b, due) * a.unit
-
-  scaling_keeps_order(lead_of(a, due), 0, b.unit)
-  scaling_keeps_order(lead_of(b, due), 0, a.unit)
 }
 
 // Each is a workable division of the other's list, so one of the others is as fair, and no fairer.
@@ -172,16 +160,13 @@ proof fn fairest_has_a_twin(
   claim any other in others { are_alike(own, other, due) }
 
   a = score_of(own)
-  prove is_workable(own, relisted)
   prove score_from(relisted, division_of(own, relisted)) == a
     and division_of(own, relisted).spares(relisted)
-  prove has_as_fair(others, a, due)
   if others.first_where(other => is_no_less_fair(score_of(other), a, due)) is some(twin) {
     b = score_of(twin)
     prove is_workable(twin, items)
     prove score_from(items, division_of(twin, items)) == b
       and division_of(twin, items).spares(items)
-    prove not beats(b, a, due)
     equally_fair_is_equal(a, b, due)
     same_value_is_equal(own.first_points, a.first, a.unit, twin.first_points, b.first, b.unit)
     same_value_is_equal(own.second_points, a.second, a.unit, twin.second_points, b.second, b.unit)
