@@ -30,6 +30,30 @@ fn main() {
 This prints `885/11 points to 590/11` and `stock: 10/11 to 1/11`. demo/main.stet is a longer example,
 which `stet run demo/main.stet` runs.
 
+When the item that `settle` would split can't be divided, `fairest` finds the fairest settlement that
+can really be carried out. It takes the same arguments.
+
+```stet
+import local/settling { Item, fairest }
+
+fn main() {
+  items = [
+    Item { name: "sign", first: 30, second: 10 },
+    Item { name: "van", first: 50, second: 40, is_divisible: false },
+    Item { name: "kiln", first: 20, second: 50 },
+  ]
+
+  offers = fairest(items)
+  if offers.size == 2 { Console.print("Toss a coin between these") }
+  for offer in offers {
+    Console.print("{offer.settlement.first_points} points to {offer.settlement.second_points}")
+    Console.print("{offer.first_below_ideal} and {offer.second_below_ideal} below the ideal")
+  }
+}
+```
+This prints `115/2 points to 115/2` and `35/6 and 35/6 below the ideal`. The first party has the van
+and a quarter of the sign. `settle` only offers 80 points to 50, or 30 to 90.
+
 ## What goes in
 - An `Item` has the whole number of points, from 0 to 100, that the `first` and the `second` party put
   on it. A number outside that range is your program's bug, and panics. So check one that a person
@@ -37,7 +61,7 @@ which `stet run demo/main.stet` runs.
 - Each party's points must add up to 100. Otherwise the call fails with `WrongTotal { party, total }`.
 - `Entitlements` are two positive Ints, which `Entitlement.of(n)` checks. Only their ratio matters.
 
-## What comes out
+## What `settle` and `trade_offs` return
 `settle` returns a `resolution` and a `curve`. `trade_offs(items)` returns just a curve.
 
 | Resolution | Meaning |
@@ -55,10 +79,37 @@ a corner the first party has `ranking[..cut]` and the second has the rest, for `
 `second_points`. Splitting the item between two corners gives the straight line that joins them. The
 curve treats every item as divisible, and shows only one order of items with the same ratio.
 
+## What `fairest` returns
+A division is *workable* if it splits no indivisible item. A party's *standing* is its points divided
+by its entitlement, and the party with the lower standing is *behind*. The *fairest* are the workable
+divisions whose lower standing is as high as it can be, leaving out any that another improves for one
+party without hurting the other. So an uneven settlement beats a level one that's worse for both.
+
+That leaves one pair of points, or two with a different party behind in each. `fairest` returns a list
+with an `Offer` for each, and with two, the parties can toss a coin. The first of two puts the larger
+entitlement ahead, or the first party if they're equal. Where `settle` is `:matched` or `:unmatched`,
+that settlement is the only offer.
+
+| Field of an `Offer` | Meaning |
+|-|-|
+| `settlement` | Who gets what, as a `Settlement`. |
+| `behind` | `:first`, `:second`, or none if the standings are level. |
+| `first_below_ideal`, `second_below_ideal` | How many more points the party would get if every item could be divided, or zero if it gets that much already. |
+| `first_gets_share`, `second_gets_share` | Whether the party gets at least its entitlement's share of 100 points. If not, think about selling something. |
+
+The points below the ideal are exact `WideFraction`s. One prints like a `Fraction` and has
+`to_float()`, but its `numerator` and `denominator` are `big.Nat`s, since large entitlements take them
+past an i128.
+
+Whole items can't always give equal points, or half to each party, or be as efficient as a division
+that cuts them. So `fairest` doesn't promise those, and has its own promises below.
+
 NOTES.md says how ties are broken, and who gets an item that nobody wants.
 
 ## What's proved
 These hold for any items and entitlements. rules.stet and proved.stet state them exactly.
+
+Of `settle` and `trade_offs`:
 - Every settlement, including each alternative, hands out every item exactly once. At most one item
   is split, its portions add up to exactly one, and the points shown are the points received.
 - No other division, however many items it splits, helps one party without hurting the other.
@@ -87,11 +138,30 @@ These hold for any items and entitlements. rules.stet and proved.stet state them
 - `settle` and `trade_offs` always finish, never panic, and fail exactly when a total isn't 100.
   `WrongTotal` names a party whose total is wrong, and that total.
 
+Of `fairest`:
+- Every settlement hands out each item exactly once, and never splits an indivisible one. At most one
+  item is split, its portions add up to exactly one, and the points shown are the points received.
+- No workable division, however many divisible items it splits, raises the lower standing, or helps
+  one party without hurting the other.
+- No fairest pair of points is left out. There's one offer, or two with a different party behind in
+  each, in the order given above.
+- The order of the list never changes the points, or whether there's one offer or two.
+- Where `settle` is `:matched` or `:unmatched`, that very settlement is the only offer.
+- Each field of an `Offer` means what the table says, taking the ideal from `settle`. Every
+  `WideFraction` is in lowest terms, and two are `==` exactly when they have the same value.
+- It always finishes, never panics, and fails exactly when a total isn't 100. `WrongTotal` names a
+  party whose total is wrong, and that total.
+
 ## What's only tested
 - The points agree with a plain version that moves items across one at a time.
 - Which order `settle` picks, when several would spare an item that can't be divided.
+- Which division `fairest` picks, when `settle` reaches none and several give the same points, and
+  that an item that nobody wants then goes to the first party. Its offers are compared with a search
+  of every division of small disputes.
+- `fairest` settles a hundred contested indivisible items, among 500,000 that nobody wants, in well
+  under a second. test/largest.stet allows ten, for slow machines.
 - Entitlements are equal if you leave them out, and an item can be divided unless you say otherwise.
-- How a `Fraction` or a `WrongTotal` prints, and `to_float()`.
+- How a `Fraction`, a `WideFraction` or a `WrongTotal` prints, and `to_float()`.
 - If both totals are wrong, `WrongTotal` names the first party.
 
 The ranges of points and entitlements are checked as your program builds an `Item` or `Entitlements`.

@@ -1,5 +1,5 @@
 // Ada and Ben are winding up their pottery. Ada is the first party, and Ben is the second.
-import settling { Curve, Entitlements, Fraction, Item, Settlement, settle }
+import settling { Curve, Entitlements, Fraction, Item, Offer, Settlement, fairest, settle }
 
 const items: List<Item> = [
   Item { name: "brand", first: 35, second: 10, is_divisible: false },
@@ -12,6 +12,7 @@ fn main() {
   print_curve(settling.trade_offs(items))
   print_resolution(Entitlements { first: 1, second: 1 })
   print_resolution(Entitlements { first: 3, second: 2 })
+  print_fairest(Entitlements { first: 1, second: 1 })
 }
 
 fn print_curve(curve: Curve) {
@@ -36,6 +37,35 @@ fn print_resolution(entitlements: Entitlements) {
       Console.print("or")
       print_settlement(choice.to_second)
     }
+  }
+}
+
+fn print_fairest(entitlements: Entitlements) {
+  Console.print(
+    "\nThe fairest that can be signed, at {entitlements.first} to {entitlements.second}:"
+  )
+  for at, offer in fairest(items, entitlements) {
+    if at > 0 { Console.print("or, on the toss of a coin") }
+    print_offer(offer)
+  }
+}
+
+fn print_offer(offer: Offer) {
+  print_settlement(offer.settlement)
+  behind = match offer.behind {
+    some(:first) => "Ada"
+    some(:second) => "Ben"
+    none => "Nobody"
+  }
+
+  Console.print("  {behind} is behind.")
+  Console.print(
+    "  Points below the ideal: Ada {offer.first_below_ideal}, Ben {offer.second_below_ideal}"
+  )
+  if offer.first_gets_share and offer.second_gets_share {
+    Console.print("  Both get their share.")
+  } else {
+    Console.print("  Someone misses their share, so think about selling something.")
   }
 }
 

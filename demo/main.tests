@@ -1,6 +1,6 @@
 import system { FakeLog, FakeStdout }
 
-test "the demo shows the curve, a choice and a split" {
+test "the demo shows the curve, a choice, a split and the fairest settlement" {
   var stdout = FakeStdout.new()
   code = with Console = edit stdout, Log = FakeLog.new() { main() }
   expect code == 0
@@ -23,5 +23,12 @@ test "the demo shows the curve, a choice and a split" {
     With entitlements of 3 to 2:
       Ada gets 73.7 points: brand, kiln, 10/23 of the stock
       Ben gets 49.1 points: van, 13/23 of the stock
+
+    The fairest that can be signed, at 1 to 1:
+      Ada gets 65.0 points: brand, kiln
+      Ben gets 60.0 points: stock, van
+      Ben is behind.
+      Points below the ideal: Ada 0, Ben 5/2
+      Both get their share.
     """
 }

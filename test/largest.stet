@@ -22,5 +22,5 @@ fn main() -> u8 {
   elapsed = Clock.monotonic() - start
   sizes = offers.map(offer => (offer.settlement.first.size, offer.settlement.second.size))
   Console.print("{sizes} in {elapsed}")
-  if sizes == [(unwanted + 67, 33), (unwanted + 66, 34)] and elapsed < 30s { 0 } else { 1 }
+  if sizes == [(unwanted + 67, 33), (unwanted + 66, 34)] and elapsed < 10s { 0 } else { 1 }
 }
