@@ -1,7 +1,11 @@
 # Notes
 
 ## Open questions
-None.
+- **Who gets the odd unit when both counts end in exactly a half?** The ticket for whole units says
+  that a half goes up. For both parties, that would hand out more than there is: 3 and 3 of 5 pots, or
+  13% and 88% for 1/8 and 7/8. Rules 1 and 10 forbid that, so only the first party's half goes up, and
+  the counts are 3 and 2, or 13% and 87%. Choosing the first party follows the other ties here, and is
+  the owner's to change. All other counts are as the ticket says.
 
 ## Rules that must always hold
 Of `settle` and `trade_offs`:
@@ -31,6 +35,13 @@ party's points divided by its entitlement:
 Of all three:
 
 13. Fractions are exact and in lowest terms, so equal points are `==`.
+
+Of a split item in whole units:
+
+14. Our counts add up to exactly the number of units, and neither is negative.
+15. Neither count is more than half a unit away from its exact portion of the units.
+16. The counts are only for writing up the agreement. The settlement keeps its exact portions and
+    points, and rounding doesn't change who is behind.
 
 ## Other rules
 - An item that neither party gave a point to isn't refused. It goes whole to the first party.
