@@ -20,6 +20,23 @@ pub data Settlement {
 // `first` and `second` are each party's portion of the item. Neither is zero.
 pub data Split { item: Item, first: Fraction, second: Fraction }
 
+// How many units an item has, such as pots or cents.
+pub type Units = Int where it > 0
+
+// How many of a split item's units each party gets.
+pub data Counts { first: Int, second: Int }
+
+// The portions in whole units, for writing up the agreement. A hundred units give percentages. Each
+// count is the nearest whole number, which may be zero. If both end in exactly a half, only the
+// first party's goes up, since there aren't enough units for both to.
+pub fn Split.in_units(self, units: Units = 100) -> Counts {
+  require @first.denominator == @second.denominator
+  require @first.numerator == @first.denominator - @second.numerator
+
+  first = i128(units).mul_div(@first.numerator, @first.denominator, :half_up) else never
+  Counts { first: Int(first), second: units - Int(first) }
+}
+
 pub fn at_corner(ranking: [Item], corner: Corner) -> Settlement {
   proved require has_right_points(corner, ranking)
   claim hands_out(result, ranking) and reports_its_points(result)

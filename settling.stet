@@ -26,6 +26,7 @@ import ./workable
 
 pub type Alternatives = balance.Alternatives
 pub type Corner = curve.Corner
+pub type Counts = settlement.Counts
 pub type Curve = curve.Curve
 pub type Entitlement = dispute.Entitlement
 pub type Entitlements = dispute.Entitlements
@@ -37,6 +38,7 @@ pub type Points = dispute.Points
 pub type Resolution = balance.Resolution
 pub type Settlement = settlement.Settlement
 pub type Split = settlement.Split
+pub type Units = settlement.Units
 pub type WideFraction = wide.WideFraction
 pub type WrongTotal = dispute.WrongTotal
 

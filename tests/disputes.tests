@@ -20,6 +20,11 @@ pub fn divorce() -> List<Item> {
   ]
 }
 
+// A wind-up in which an equal match would split the van, which can't be divided.
+pub fn pottery() -> List<Item> {
+  [item("sign", 30, 10), indivisible("van", 50, 40), item("kiln", 20, 50)]
+}
+
 // Small weights make ties and unwanted items common.
 pub type Weight = Int where 0 <= it <= 12
 pub data Draft { first: Weight, second: Weight, is_divisible: Bool }

@@ -1,5 +1,5 @@
 import settling { Entitlements, Item, Offer, WrongTotal, fairest, settle }
-import ./disputes { indivisible, item, summary }
+import ./disputes { indivisible, item, pottery, summary }
 
 fn described(offer: Offer) -> Text {
   behind = offer.behind?.name else "nobody"
@@ -10,10 +10,6 @@ fn described(offer: Offer) -> Text {
 
 fn offered(items: [Item], first: Int = 1, second: Int = 1) -> List<Text> {
   fairest(items, Entitlements { first, second }).map(described)
-}
-
-fn pottery() -> List<Item> {
-  [item("sign", 30, 10), indivisible("van", 50, 40), item("kiln", 20, 50)]
 }
 
 test "another item is split in place of one that can't be" {
