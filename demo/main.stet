@@ -72,8 +72,9 @@ fn print_offer(offer: Offer) {
 fn print_settlement(settlement: Settlement) {
   var ada = settlement.first.map(item => item.name), ben = settlement.second.map(item => item.name)
   if settlement.split is some(split) {
-    ada.push("{split.first} of the {split.item.name}")
-    ben.push("{split.second} of the {split.item.name}")
+    percent = split.in_units()
+    ada.push("{percent.first}% of the {split.item.name}")
+    ben.push("{percent.second}% of the {split.item.name}")
   }
 
   print_share("Ada", ada, settlement.first_points)

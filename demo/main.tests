@@ -21,8 +21,8 @@ test "the demo shows the curve, a choice, a split and the fairest settlement" {
       Ben gets 90.0 points: kiln, stock, van
 
     With entitlements of 3 to 2:
-      Ada gets 73.7 points: brand, kiln, 10/23 of the stock
-      Ben gets 49.1 points: van, 13/23 of the stock
+      Ada gets 73.7 points: brand, kiln, 43% of the stock
+      Ben gets 49.1 points: van, 57% of the stock
 
     The fairest that can be signed, at 1 to 1:
       Ada gets 65.0 points: brand, kiln
