@@ -5,7 +5,7 @@ import ./curve { Corner, Curve }
 import ./dispute { Entitlements, Item, Party, WrongTotal }
 import ./fraction { Fraction }
 import ./offer { Offer }
-import ./settlement { Settlement }
+import ./settlement { Counts, Settlement, Split }
 import ./wide { WideFraction }
 
 pub spec fn first_total(items: [Item]) -> Int { items.sum(item => item.first) }
@@ -452,4 +452,23 @@ pub spec fn show_same_points(a: [Settlement], b: [Settlement]) -> Bool {
   a.size == b.size and every at in 0..a.size {
     a[at].first_points == b[at].first_points and a[at].second_points == b[at].second_points
   }
+}
+
+// Between them, the parties get every unit and no more.
+pub spec fn hands_out_units(counts: Counts, units: Int) -> Bool {
+  counts.first >= 0 and counts.second >= 0 and counts.first + counts.second == units
+}
+
+// How far `count` is above the exact portion of the units, in units of 1 / portion.denominator.
+pub spec fn excess_of(count: Int, portion: Fraction, units: Int) -> Int {
+  count * portion.denominator - portion.numerator * units
+}
+
+// Neither count is more than half a unit from its exact portion. A half goes up for the first
+// party, and down for the second.
+pub spec fn are_nearest(counts: Counts, split: Split, units: Int) -> Bool {
+  first = excess_of(counts.first, split.first, units)
+  second = excess_of(counts.second, split.second, units)
+  -split.first.denominator < 2 * first <= split.first.denominator
+    and -split.second.denominator <= 2 * second < split.second.denominator
 }

@@ -3,8 +3,8 @@ import ./curve { Corner }
 import ./dispute { Item, total_points }
 import ./fraction { Fraction }
 import ./rules {
-  first_receives, follows, hands_out, has_right_points, reports_its_points, second_receives,
-  unit_of,
+  are_nearest, first_receives, follows, hands_out, hands_out_units, has_right_points,
+  reports_its_points, second_receives, unit_of,
 }
 
 // `first` and `second` are the items that each party gets whole. Each party's points are by its own
@@ -32,6 +32,8 @@ pub data Counts { first: Int, second: Int }
 pub fn Split.in_units(self, units: Units = 100) -> Counts {
   require @first.denominator == @second.denominator
   require @first.numerator == @first.denominator - @second.numerator
+  claim terminates
+  claim hands_out_units(result, units) and are_nearest(result, self, units)
 
   first = i128(units).mul_div(@first.numerator, @first.denominator, :half_up) else never
   Counts { first: Int(first), second: units - Int(first) }
