@@ -106,6 +106,41 @@ that cuts them. So `fairest` doesn't promise those, and has its own promises bel
 
 NOTES.md says how ties are broken, and who gets an item that nobody wants.
 
+## The split item in whole units
+An agreement says 91%, or 218 of the 240 pots, and not 10/11 of the stock. `split.in_units(units)`
+takes the split item of any settlement, and returns the `Counts` that `first` and `second` get.
+
+```stet
+import local/settling { Entitlements, Item, fairest }
+
+fn main() {
+  items = [
+    Item { name: "brand", first: 35, second: 10, is_divisible: false },
+    Item { name: "stock", first: 50, second: 40 },
+    Item { name: "van", first: 15, second: 50, is_divisible: false },
+  ]
+
+  for offer in fairest(items, Entitlements { first: 3, second: 2 }) {
+    if offer.settlement.split is some(split) {
+      percent = split.in_units()  // There are 100 units if you leave the number out.
+      pots = split.in_units(240)
+      Console.print("{percent.first}% to {percent.second}%, or {pots.first} pots to {pots.second}")
+    }
+  }
+}
+```
+This prints `91% to 9%, or 218 pots to 22`.
+
+- A count is the party's portion times the number of units, rounded to the nearest whole number. It
+  may be zero.
+- The counts always add up to the number of units. So if both end in exactly a half, the first party's
+  goes up and the second's goes down: half each of 5 pots is 3 and 2.
+- The number of units is any positive Int. Any other number is your program's bug, and panics. So
+  check one that a person typed with `Units.of(n)`, which returns none if it isn't positive.
+- A `Split` that you build yourself panics too, if its portions don't add up to one.
+- The counts are only for writing up the agreement. The settlement keeps its exact portions and
+  points, and rounding doesn't change who is behind.
+
 ## What's proved
 These hold for any items and entitlements. rules.stet and proved.stet state them exactly.
 
@@ -152,6 +187,12 @@ Of `fairest`:
 - It always finishes, never panics, and fails exactly when a total isn't 100. `WrongTotal` names a
   party whose total is wrong, and that total.
 
+Of `in_units`, for any number of units:
+- The two counts add up to the number of units, and neither is negative.
+- Neither count is more than half a unit away from its exact portion of the units. An exact half goes
+  up for the first party, and down for the second.
+- It always finishes, and never panics on the split item of a settlement that the package returns.
+
 ## What's only tested
 - The points agree with a plain version that moves items across one at a time.
 - Which order `settle` picks, when several would spare an item that can't be divided.
@@ -161,7 +202,9 @@ Of `fairest`:
 - `fairest` settles a hundred contested indivisible items, among 500,000 that nobody wants, in well
   under a second. test/largest.stet allows ten, for slow machines.
 - Entitlements are equal if you leave them out, and an item can be divided unless you say otherwise.
+- There are 100 units if you leave the number out, and `Units.of` accepts just the positive Ints.
 - How a `Fraction`, a `WideFraction` or a `WrongTotal` prints, and `to_float()`.
 - If both totals are wrong, `WrongTotal` names the first party.
 
-The ranges of points and entitlements are checked as your program builds an `Item` or `Entitlements`.
+The ranges of points and entitlements are checked as your program builds an `Item` or `Entitlements`,
+and the number of units as it calls `in_units`.
