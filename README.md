@@ -142,7 +142,13 @@ This prints `91% to 9%, or 218 pots to 22`.
   points, and rounding doesn't change who is behind.
 
 ## What's proved
-These hold for any items and entitlements. rules.stet and proved.stet state them exactly.
+These hold for any points, entitlements and number of units that are in range. A number that's out of
+range panics as your program builds an `Item` or `Entitlements`, or calls `in_units`.
+
+What's promised about points and fairness is true of the exact portions. Rounding to whole units can
+leave a party with less: half each of one unit is 1 and 0.
+
+rules.stet and proved.stet state the promises exactly.
 
 Of `settle` and `trade_offs`:
 - Every settlement, including each alternative, hands out every item exactly once. At most one item
@@ -152,10 +158,10 @@ Of `settle` and `trade_offs`:
   item that can't be divided, and the two alternatives differ only in who gets that item.
 - With equal entitlements, both parties receive the same number of their own points, and at least 50.
   With any entitlements, each receives at least its entitlement's share of 100 points. When the split
-  item can't be divided, this is true of `choice.ideal`, and not of the alternatives.
-- The curve runs from where the second party has 100 points to where the first has. Each corner is
-  efficient and shows the right points, and no division lies beyond the line between two neighboring
-  corners.
+  item can't be divided, both promises are about `choice.ideal`, and an alternative may give less.
+- The curve runs from where the second party has 100 points to where the first has. Each corner shows
+  the right points. No division improves on a corner, or on a point between two neighboring corners,
+  for one party without hurting the other.
 - The ranking runs from the highest ratio of the first party's points to the second's, to the lowest.
   The settlement follows the curve that comes with it: the first party has the start of the ranking,
   the second has its end, and a split item is between them.
@@ -163,7 +169,7 @@ Of `settle` and `trade_offs`:
   whole to the first.
 - `:indivisible` comes back only when the ideal can't be reached. Every division that leaves the
   indivisible items whole gives one party less than `choice.ideal`, and every other order of the list
-  is `:indivisible` too. There may still be a match that gives both parties less.
+  is `:indivisible` too. Splitting another item may still match the entitlements, with less for both.
 - Items with the same ratio keep their listed order in `trade_offs`. `settle` reorders them only if
   their listed order would split one of them that can't be divided, and then returns `:matched`.
 - The order of the list never changes the points of a `:matched` or `:unmatched` settlement, or of
@@ -178,8 +184,8 @@ Of `fairest`:
   item is split, its portions add up to exactly one, and the points shown are the points received.
 - No workable division, however many divisible items it splits, raises the lower standing, or helps
   one party without hurting the other.
-- No fairest pair of points is left out. There's one offer, or two with a different party behind in
-  each, in the order given above.
+- Every fairest division gives the same points as one of the offers. There's one offer, or two with a
+  different party behind in each, in the order given above.
 - The order of the list never changes the points, or whether there's one offer or two.
 - Where `settle` is `:matched` or `:unmatched`, that very settlement is the only offer.
 - Each field of an `Offer` means what the table says, taking the ideal from `settle`. Every
@@ -187,11 +193,14 @@ Of `fairest`:
 - It always finishes, never panics, and fails exactly when a total isn't 100. `WrongTotal` names a
   party whose total is wrong, and that total.
 
-Of `in_units`, for any number of units:
+Of `in_units`, for any positive number of units:
 - The two counts add up to the number of units, and neither is negative.
 - Neither count is more than half a unit away from its exact portion of the units. An exact half goes
   up for the first party, and down for the second.
 - It always finishes, and never panics on the split item of a settlement that the package returns.
+
+If your own program says `must not panic`, `stet release` accepts a call to `settle`, but can't yet
+prove one to `fairest`, or to `in_units` on an offer's split item.
 
 ## What's only tested
 - The points agree with a plain version that moves items across one at a time.
@@ -202,9 +211,8 @@ Of `in_units`, for any number of units:
 - `fairest` settles a hundred contested indivisible items, among 500,000 that nobody wants, in well
   under a second. test/largest.stet allows ten, for slow machines.
 - Entitlements are equal if you leave them out, and an item can be divided unless you say otherwise.
-- There are 100 units if you leave the number out, and `Units.of` accepts just the positive Ints.
+- There are 100 units if you leave the number out.
+- Which numbers are in range: `Points.of` accepts 0 to 100, and `Entitlement.of` and `Units.of` accept
+  the positive Ints.
 - How a `Fraction`, a `WideFraction` or a `WrongTotal` prints, and `to_float()`.
 - If both totals are wrong, `WrongTotal` names the first party.
-
-The ranges of points and entitlements are checked as your program builds an `Item` or `Entitlements`,
-and the number of units as it calls `in_units`.
