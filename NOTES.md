@@ -1,11 +1,7 @@
 # Notes
 
 ## Open questions
-- **Who gets the odd unit when both counts end in exactly a half?** The ticket for whole units says
-  that a half goes up. For both parties, that would hand out more than there is: 3 and 3 of 5 pots, or
-  13% and 88% for 1/8 and 7/8. Rules 1 and 10 forbid that, so only the first party's half goes up, and
-  the counts are 3 and 2, or 13% and 87%. Choosing the first party follows the other ties here, and is
-  the owner's to change. All other counts are as the ticket says.
+None.
 
 ## Rules that must always hold
 Of `settle` and `trade_offs`:
@@ -22,26 +18,30 @@ Of `settle` and `trade_offs`:
 8. The settlement and its curve share one order of the items.
 9. The order of the list never changes the points of a settlement that's reached, or of the ideal one.
 
-Of `fairest`, where a workable division is one that splits no indivisible item, and a standing is a
-party's points divided by its entitlement:
+Of `fairest`, where a workable division is one that splits no indivisible item, a standing is a party's
+points divided by its entitlement, and the floor is the larger entitlement's share of 100 points minus
+the smaller's:
 
 10. Every settlement hands out each item exactly once, and never splits an indivisible one. It splits
     at most one item, whose portions add up to exactly one, and the points shown are the points
     received.
-11. No workable division, however many divisible items it splits, raises the lower of our standings,
-    or helps one of us without hurting the other.
-12. The order of the list never changes the points, or whether we're offered one settlement or two.
+11. There's always an offer, and in every offer the larger entitlement gets at least the floor.
+12. No workable division that keeps the floor, however many divisible items it splits, raises the lower
+    of our standings, and no pair of points that's fairest is left out. No workable division at all
+    helps one of us without hurting the other.
+13. The order of the list never changes the points, or whether we're offered one settlement or two.
 
 Of all three:
 
-13. Fractions are exact and in lowest terms, so equal points are `==`.
+14. Fractions are exact and in lowest terms, so equal points are `==`.
 
 Of a split item in whole units:
 
-14. Our counts add up to exactly the number of units, and neither is negative.
-15. Neither count is more than half a unit away from its exact portion of the units.
-16. The counts are only for writing up the agreement. The settlement keeps its exact portions and
+15. Our counts add up to exactly the number of units, and neither is negative.
+16. Neither count is more than half a unit away from its exact portion of the units.
+17. The counts are only for writing up the agreement. The settlement keeps its exact portions and
     points, and rounding doesn't change who is behind.
+18. A split whose portions don't add up to one is never counted.
 
 ## Other rules
 - An item that neither party gave a point to isn't refused. It goes whole to the first party.
@@ -56,3 +56,4 @@ Of a split item in whole units:
   follow the ranking, with ties in listed order. The order within each party's list means nothing.
 - If two pairs of points are fairest, the one that puts the larger entitlement ahead comes first. With
   equal entitlements, that's the one that puts the first party ahead.
+- If both counts of a split item end in exactly a half, the first party gets the odd unit.

@@ -1,5 +1,8 @@
 # Reviews
 
+The owner has answered all ten questions below. For 3 and 7, the larger entitlement now has a floor.
+For 6, such a program should be released. The others stay as the package behaves.
+
 ## 2027-01-07, after whole units were added
 No bug found. From a separate program that imports the package, I tried:
 - 60,060 random disputes of 1 to 200 items, full of ties, zeros and indivisible items, with
