@@ -27,3 +27,12 @@ expect_output() {
 expect_output fairest_only "50 and 50"
 expect_output fairest_percent "50 and 50"
 expect_output settle_percent "50 and 50"
+expect_output everything "3 corners
+50 points to 50
+150 units to 90
+80 points to 20
+0 points to 100
+80 points to 20
+0 and 30 below
+20 points to 80
+30 and 0 below" 1 1 240 80 80
