@@ -43,6 +43,10 @@ Of a split item in whole units:
     points, and rounding doesn't change who is behind.
 18. A split whose portions don't add up to one is never counted.
 
+Of the whole package:
+
+19. A program that says `must not panic` can make every call and be released, with no proof of its own.
+
 ## Other rules
 - An item that neither party gave a point to isn't refused. It goes whole to the first party.
 - Items may share a name. They're still separate items.

@@ -137,7 +137,8 @@ This prints `91% to 9%, or 218 pots to 22`.
   goes up and the second's goes down: half each of 5 pots is 3 and 2.
 - The number of units is any positive Int. Any other number is your program's bug, and panics. So
   check one that a person typed with `Units.of(n)`, which returns none if it isn't positive.
-- A `Split` that you build yourself panics too, if its portions don't add up to one.
+- A `Split`'s portions always add up to one. Building or changing one so that they don't panics too,
+  so it's never counted.
 - The counts are only for writing up the agreement. The settlement keeps its exact portions and
   points, and rounding doesn't change who is behind.
 
@@ -197,12 +198,12 @@ Of `in_units`, for any positive number of units:
 - The two counts add up to the number of units, and neither is negative.
 - Neither count is more than half a unit away from its exact portion of the units. An exact half goes
   up for the first party, and down for the second.
-- It always finishes, and never panics on the split item of a settlement that the package returns.
-
-If your own program says `must not panic`, `stet release` accepts a call to `settle`, but can't yet
-prove one to `fairest`, or to `in_units` on an offer's split item.
+- It always finishes, and never panics.
 
 ## What's only tested
+- If your own program says `must not panic`, `stet release` accepts its calls to `settle`,
+  `trade_offs`, `fairest` and `in_units`, with no proof from you. callers/ has such programs, and
+  slow/release_callers.sh releases them.
 - The points agree with a plain version that moves items across one at a time.
 - Which order `settle` picks, when several would spare an item that can't be divided.
 - Which division `fairest` picks, when `settle` reaches none and several give the same points, and

@@ -12,7 +12,7 @@ import ./rules {
   is_out_of_reach, matches, reports_its_points, resolves, second_receives, settlements_of,
   show_same_points, unit_of,
 }
-import ./settlement { Settlement, Units }
+import ./settlement { Settlement, Split, Units }
 import ./settling { Resolution, fairest, settle, trade_offs }
 import ./wide { WideFraction }
 
@@ -35,25 +35,11 @@ pub fn fairest_only_refuses_wrong_totals(items: [Item], due: Entitlements) {
   _ = fairest(items, due)
 }
 
-// `in_units` requires portions that add up to one. This shows that it takes the split item of every
-// settlement that the package returns, with any number of units.
-pub fn every_split_can_be_counted(items: [Item], due: Entitlements, units: Units) {
-  claim never panics except ["deep recursion"]
+// And for `in_units`, which takes any split and any number of units.
+pub fn every_split_can_be_counted(split: Split, units: Units) {
+  claim never panics
 
-  match settle(items, due).resolution {
-    :matched(settlement) | :unmatched(settlement) => count_split(settlement, units)
-    :indivisible(choice) => {
-      count_split(choice.ideal, units)
-      count_split(choice.to_first, units)
-      count_split(choice.to_second, units)
-    }
-  }
-
-  for offer in fairest(items, due) { count_split(offer.settlement, units) }
-}
-
-fn count_split(settlement: Settlement, units: Units) {
-  if settlement.split is some(split) { _ = split.in_units(units) }
+  _ = split.in_units(units)
 }
 
 // Nobody does worse than by taking their entitlement's share of every item.

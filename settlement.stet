@@ -17,8 +17,11 @@ pub data Settlement {
   second_points: Fraction,
 }
 
-// `first` and `second` are each party's portion of the item. Neither is zero.
+// `first` and `second` are each party's portion of the item. Neither is zero, and they add up to
+// one.
 pub data Split { item: Item, first: Fraction, second: Fraction }
+  where first.denominator == second.denominator
+    and first.numerator == first.denominator - second.numerator
 
 // How many units an item has, such as pots or cents.
 pub type Units = Int where it > 0
@@ -30,8 +33,6 @@ pub data Counts { first: Int, second: Int }
 // count is the nearest whole number, which may be zero. If both end in exactly a half, only the
 // first party's goes up, since there aren't enough units for both to.
 pub fn Split.in_units(self, units: Units = 100) -> Counts {
-  require @first.denominator == @second.denominator
-  require @first.numerator == @first.denominator - @second.numerator
   claim terminates
   claim hands_out_units(result, units) and are_nearest(result, self, units)
 
@@ -55,10 +56,13 @@ pub fn at_corner(ranking: [Item], corner: Corner) -> Settlement {
   }
 }
 
+// A portion's denominator is at most an item's points times the sum of the entitlements.
+const max_parts: i128 = 2 * total_points * i128(Int.max_value())
+
 // Starts at a corner, and moves `portion` of the next item to the first party.
 pub fn past_corner(ranking: [Item], corner: Corner, portion: Fraction) -> Settlement {
   proved require has_right_points(corner, ranking), corner.cut < ranking.size
-  proved require 0 < portion.numerator < portion.denominator <= 2 * total_points * Int.max_value()
+  proved require 0 < portion.numerator < portion.denominator <= max_parts
   claim hands_out(result, ranking) and reports_its_points(result)
   claim follows(result, ranking) and result.first.size == corner.cut
   claim unit_of(result) == portion.denominator

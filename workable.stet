@@ -7,12 +7,12 @@ import ./balance { balance, ideal_settlement }
 import ./curve { Curve, corner_at }
 import ./dispute { Entitlements, Item, Party }
 import ./proofs/completing {
-  arranged, candidates_miss_nothing, completes, only_unwanted_are_left_out, stopping_completes,
-  wanted,
+  arranged, candidates_miss_nothing, completes, is_ready_to_trade, only_unwanted_are_left_out,
+  stopping_completes, wanted,
 }
 import ./proofs/scores { are_rivals }
 import ./proofs/winners { at_most_two_rivals, same_scores_are_the_fairest }
-import ./ranking { is_ranked, rank }
+import ./ranking { rank }
 import ./rules {
   adds_up, are_the_fairest, is_one_or_a_toss, is_workable, reports_its_points, score_of,
 }
@@ -78,9 +78,7 @@ pub fn stays_whole(item: Item) -> Bool { not is_unwanted(item) and not may_be_sp
 
 // The fairest settlement that keeps to the allotment, and divides the items of the ranking.
 fn completed(allotment: Allotment, ranking: [Item], entitlements: Entitlements) -> Settlement {
-  proved require adds_up(arranged(allotment, ranking)),
-    every item in ranking { may_be_split(item) },
-    is_ranked(ranking)
+  proved require adds_up(arranged(allotment, ranking)), is_ready_to_trade(ranking)
   claim is_workable(result, arranged(allotment, ranking))
   claim reports_its_points(result) and completes(result, allotment, ranking, entitlements)
 

@@ -9,16 +9,24 @@ import ../dispute { Entitlements, Item }
 import ../ranking { is_ranked }
 import ../rules {
   Division, Score, adds_up, favors_first, favors_second, first_gets, first_receives, first_total,
-  follows, hands_out, has_as_fair, is_no_less_fair, misses_nothing, score_from, score_of,
-  second_gets, second_receives, second_total, unit_of,
+  follows, hands_out, has_as_fair, is_in_ratio_order, is_no_less_fair, misses_nothing, score_from,
+  score_of, second_gets, second_receives, second_total, unit_of,
 }
 import ../settlement { Settlement }
-import ../workable { is_unwanted, may_be_split, stays_whole }
+import ../workable { may_be_split, stays_whole }
 import ./allotting { all_allot, allots, can_give, cover, offers_as_much }
 import ./efficiency { cut_is_highest, highest }
 import ./scores { fairness_is_transitive, lower_scales }
 
-pub spec fn wanted(items: [Item]) -> [Item] { items.filter(item => not is_unwanted(item)) }
+// These two are used in a `proved require`, so they mustn't call ordinary code. See AGENTS.md.
+pub spec fn wanted(items: [Item]) -> [Item] {
+  items.filter(item => item.first > 0 or item.second > 0)
+}
+
+pub spec fn is_ready_to_trade(ranking: [Item]) -> Bool {
+  is_in_ratio_order(ranking)
+    and every item in ranking { item.is_divisible and item.first > 0 and item.second > 0 }
+}
 
 pub spec fn arranged(allotment: Allotment, ranking: [Item]) -> [Item] {
   allotment.first + ranking + allotment.second
