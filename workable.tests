@@ -11,8 +11,11 @@ test "the listed order doesn't decide which party might get nothing" {
 
 test "of two settlements, the first puts the larger entitlement ahead" {
   house = [indivisible("house", 100, 100)]
-  expect found(house, each(2, 3), 2) == "house = 100 |  = 0, or  = 0 | house = 100"
-  expect found(house, 2, 3) == " = 0 | house = 100, or house = 100 |  = 0"
+  expect found(house, 2, 2) == "house = 100 |  = 0, or  = 0 | house = 100"
+
+  lots = [indivisible("van", 57, 57), indivisible("kiln", 38, 38), indivisible("sign", 5, 5)]
+  expect found(lots, 3, 2) == "van + sign = 62 | kiln = 38, or van = 57 | kiln + sign = 43"
+  expect found(lots, 2, 3) == "kiln = 38 | van + sign = 62, or kiln + sign = 43 | van = 57"
 }
 
 test "both settlements are kept, even if whoever is ahead gets more in one of them" {

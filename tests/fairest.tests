@@ -12,6 +12,14 @@ fn offered(items: [Item], first: Int = 1, second: Int = 1) -> List<Text> {
   fairest(items, Entitlements { first, second }).map(described)
 }
 
+fn settled(items: [Item], first: Int, second: Int) -> List<Text> {
+  fairest(items, Entitlements { first, second }).map(offer => summary(offer.settlement))
+}
+
+fn swapped(items: [Item]) -> List<Item> {
+  items.map(lot => Item { ..lot, first: lot.second, second: lot.first })
+}
+
 test "another item is split in place of one that can't be" {
   expect offered(pottery()) == [
     "van + 1/4 sign = 115/2 | kiln + 3/4 sign = 115/2; nobody behind; below 35/6 and 35/6; shares true and true",
@@ -50,10 +58,10 @@ test "if either party could be behind, there's a settlement for each" {
 }
 
 test "the larger entitlement is ahead in the first of two settlements" {
-  expect offered([indivisible("house", 100, 100)], 2, 3) == [
-    " = 0 | house = 100; first behind; below 40 and 0; shares false and true",
-    "house = 100 |  = 0; second behind; below 0 and 60; shares true and false",
-  ]
+  items = [indivisible("van", 40, 53), indivisible("brand", 46, 27), item("cash", 14, 20)]
+  expect settled(items, 3, 1) == ["van + brand = 86 | cash = 20", "brand + cash = 60 | van = 53"]
+  expect settled(swapped(items), 1, 3)
+    == ["cash = 20 | van + brand = 86", "van = 53 | cash + brand = 60"]
 }
 
 fn estate(stock: Int) -> List<Item> {
@@ -117,4 +125,63 @@ test "the smallest difference in entitlements decides who is behind, and who get
   expect offered(lots, most - 1, most) == [
     "A = 50 | B = 50; second behind; below 0 and 50/18446744073709551613; shares true and false",
   ]
+}
+
+test "the minor partner doesn't get the house" {
+  items = [indivisible("house", 91, 98), item("cash", 5, 1), item("stock", 4, 1)]
+  expect offered(items, 3, 1)
+    == ["house = 91 | cash + stock = 2; second behind; below 0 and 258/11; shares true and false"]
+}
+
+test "the smaller entitlement may get nothing" {
+  expect offered([indivisible("house", 99, 100), item("pen", 1, 0)], 99, 1)
+    == ["house + pen = 100 |  = 0; second behind; below 0 and 10000/9999; shares true and false"]
+}
+
+test "only equals toss a coin for a lone house" {
+  (house, most) = ([indivisible("house", 100, 100)], Int.max_value())
+  (to_first, to_second) = ("house = 100 |  = 0", " = 0 | house = 100")
+  expect settled(house, 99, 1) == [to_first]
+  expect offered(house, 2, 3)
+    == ["{to_second}; first behind; below 40 and 0; shares false and true"]
+  expect settled(house, most, most - 1) == [to_first]
+  expect settled(house, most - 1, most) == [to_second]
+  expect settled(house, 1, 1) == [to_first, to_second]
+  expect settled(house, most, most) == [to_first, to_second]
+}
+
+test "exactly the floor is enough" {
+  lots = [indivisible("A", 60, 60), indivisible("B", 40, 40)]
+  expect offered(lots, 4, 1)
+    == ["A = 60 | B = 40; first behind; below 20 and 0; shares false and true"]
+  expect settled(lots, 1, 4) == ["B = 40 | A = 60"]
+  expect settled(lots, each(5, 1_000_000), 1) == ["A + B = 100 |  = 0"]
+}
+
+fn farm() -> List<Item> {
+  [indivisible("house", 67, 89), item("stock", 24, 7), item("cash", 9, 4)]
+}
+
+test "an item is split to reach the floor" {
+  expect offered(farm(), 9, 1) == [
+    "house + 13/24 stock = 80 | cash + 11/24 stock = 173/24; second behind; below 2665/217 and 15859/5208; shares false and false",
+  ]
+
+  expect offered(swapped(farm()), 1, 9) == [
+    "cash + 11/24 stock = 173/24 | house + 13/24 stock = 80; first behind; below 15859/5208 and 2665/217; shares false and false",
+  ]
+}
+
+test "the floor is exact for the largest entitlements" {
+  (larger, smaller) = (Int.max_value(), 1_024_819_115_206_086_200)
+  [offer] = fairest(farm(), Entitlements { first: larger, second: smaller }) else panic("two")
+  split = offer.settlement.split else panic("nothing is split")
+  expect offer.settlement.first == [farm()[0]]
+  expect "{split.first} {split.item.name}" == "19032354996684458033/35136655378494384024 stock"
+  expect "{offer.settlement.first_points}" == "117122184594981280100/1464027307437266001"
+
+  [mirror] =
+    fairest(swapped(farm()), Entitlements { first: smaller, second: larger }) else panic("two")
+  expect mirror.settlement.second_points == offer.settlement.first_points
+  expect mirror.settlement.first_points == offer.settlement.second_points
 }
