@@ -98,6 +98,25 @@ pub proof fn order_never_changes_the_fairest(items: [Item], relisted: [Item], du
   )
 }
 
+// Whatever counts as fairest, the major partner never leaves with nothing. With three times the
+// other's entitlement, it gets at least half of its points.
+spec fn protects_the_major_partner(settlement: Settlement, due: Entitlements) -> Bool {
+  is_protected(settlement.first_points, due.first, due.second)
+    and is_protected(settlement.second_points, due.second, due.first)
+}
+
+spec fn is_protected(points: Fraction, own: Int, other: Int) -> Bool {
+  (if own > other { points.numerator > 0 })
+    and if own >= 3 * other { points.numerator >= 50 * points.denominator }
+}
+
+pub proof fn the_major_partner_is_protected(items: [Item], due: Entitlements) {
+  require adds_up(items)
+  claim every settlement in settlements_of(fairest(items, due)) {
+    protects_the_major_partner(settlement, due)
+  }
+}
+
 // If the parties are asked to choose, they would be however the items were listed.
 pub proof fn no_order_avoids_the_choice(items: [Item], relisted: [Item], due: Entitlements) {
   require adds_up(items), is_permutation(relisted, items)

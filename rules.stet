@@ -382,16 +382,30 @@ pub spec fn score_from(items: [Item], division: Division) -> Score {
   }
 }
 
-// Every workable division gives whoever is behind less than one of these does, or else gives
-// neither party more. So no pair of points that's fairest is left out.
+// The larger entitlement gets at least the floor, which is its share of a hundred points minus the
+// other's. Equal entitlements have no floor to keep.
+pub spec fn keeps_floor(score: Score, due: Entitlements) -> Bool {
+  total = due.first + due.second
+  (if due.first > due.second {
+    score.first * total >= 100 * (due.first - due.second) * score.unit
+  })
+    and if due.second > due.first {
+      score.second * total >= 100 * (due.second - due.first) * score.unit
+    }
+}
+
+// Every workable division that keeps the floor gives whoever is behind less than one of these does,
+// or else gives neither party more. So no pair of points that's fairest is left out.
 pub spec fn misses_nothing(settlements: [Settlement], items: [Item], due: Entitlements) -> Bool {
   opaque
   every other: Division {
-    if other.spares(items) { has_as_fair(settlements, score_from(items, other), due) }
+    if other.spares(items) and keeps_floor(score_from(items, other), due) {
+      has_as_fair(settlements, score_from(items, other), due)
+    }
   }
 }
 
-// No workable division raises the lower standing, or helps one party without hurting the other.
+// No workable division beats it.
 pub spec fn is_fairest(settlement: Settlement, items: [Item], due: Entitlements) -> Bool {
   opaque
   every other: Division {
@@ -401,8 +415,10 @@ pub spec fn is_fairest(settlement: Settlement, items: [Item], due: Entitlements)
   }
 }
 
+// `a` keeps the floor and raises the lower standing, or it helps one party without hurting the
+// other.
 pub spec fn beats(a: Score, b: Score, due: Entitlements) -> Bool {
-  raises_lower(a, b, due)
+  (keeps_floor(a, due) and raises_lower(a, b, due))
     or is_improvement(a.first * b.unit - b.first * a.unit, a.second * b.unit - b.second * a.unit)
 }
 
@@ -420,7 +436,9 @@ pub spec fn is_one_or_a_toss(settlements: [Settlement], due: Entitlements) -> Bo
 
 pub spec fn are_the_fairest(settlements: [Settlement], items: [Item], due: Entitlements) -> Bool {
   (every settlement in settlements {
-    is_workable(settlement, items) and is_fairest(settlement, items, due)
+    is_workable(settlement, items)
+      and keeps_floor(score_of(settlement), due)
+      and is_fairest(settlement, items, due)
   })
     and misses_nothing(settlements, items, due)
     and is_one_or_a_toss(settlements, due)

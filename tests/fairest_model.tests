@@ -7,8 +7,9 @@ import ./disputes { Draft, Drafts, dispute_of, names }
 // first party.
 data Trial { first: i128, second: i128, parts: i128 = 1, taken: List<Item> }
 
-// Every whole-item division, and every split of one divisible item that makes the standings level.
-// Going down the list, those that give an indivisible item to the first party come earlier.
+// Every whole-item division, and every split of one divisible item that makes the standings level
+// or gives the larger entitlement exactly the floor. Going down the list, those that give an
+// indivisible item to the first party come earlier.
 fn trials(items: [Item], due: Entitlements) -> List<Trial> {
   listed = items.filter(item => not item.is_divisible) + items.filter(item => item.is_divisible)
   var found = List<Trial>()
@@ -21,21 +22,49 @@ fn trials(items: [Item], due: Entitlements) -> List<Trial> {
     (first, second) = (i128(held.sum(item => item.first)), i128(others.sum(item => item.second)))
     taken = held.filter(item => not item.is_divisible)
     found.push(Trial { first, second, taken })
-    gap = first * due.second - second * due.first
-    for item in held {
-      parts = i128(item.first) * due.second + i128(item.second) * due.first
-      if item.is_divisible and 0 < gap < parts {
-        found.push(Trial {
-          first: first * parts - item.first * gap,
-          second: second * parts + item.second * gap,
-          parts,
-          taken,
-        })
+    for item in held.filter(item => item.is_divisible) {
+      for (moved, parts) in portions_to_try(item, first, second, due) {
+        if 0 < moved < parts {
+          found.push(Trial {
+            first: first * parts - item.first * moved,
+            second: second * parts + item.second * moved,
+            parts,
+            taken,
+          })
+        }
       }
     }
   }
 
   found
+}
+
+// How much of its item the first party would give up to make the standings level, and to leave the
+// larger entitlement on the floor.
+fn portions_to_try(item: Item, first: i128, second: i128, due: Entitlements) -> List<(i128, i128)> {
+  total = i128(due.first + due.second)
+  level = (
+    first * due.second - second * due.first,
+    i128(item.first * due.second + item.second * due.first),
+  )
+
+  on_floor = if due.first > due.second {
+    (first * total - floor_of(due), item.first * total)
+  } else {
+    (floor_of(due) - second * total, item.second * total)
+  }
+
+  [level, on_floor]
+}
+
+// The larger share minus the smaller, times the sum of the entitlements.
+fn floor_of(due: Entitlements) -> Int {
+  100 * max(due.first, due.second) - 100 * min(due.first, due.second)
+}
+
+fn keeps_floor(trial: Trial, due: Entitlements) -> Bool {
+  points = if due.first > due.second { trial.first } else { trial.second }
+  points * (due.first + due.second) >= floor_of(due) * trial.parts
 }
 
 fn has_higher_low(a: Trial, b: Trial, due: Entitlements) -> Bool {
@@ -53,7 +82,7 @@ fn behind_in(trial: Trial, due: Entitlements) -> Party? {
 }
 
 fn by_search(items: [Item], due: Entitlements) -> List<Trial> {
-  tried = trials(items, due)
+  tried = trials(items, due).filter(trial => keeps_floor(trial, due))
   var top = tried[0]
   for trial in tried {
     if has_higher_low(trial, top, due) { top = trial }
@@ -138,6 +167,8 @@ fn coarse_points(edit rng: random.Rng, count: Size) -> List<Int> {
 
 // Generated disputes seldom have several divisions with the same points, and these often do.
 test "so are the offers for disputes that are full of ties" {
+  // The floor mostly matters where the entitlements are far apart.
+  most = each(3, 12)
   var rng = random.new(11)
   for _ in 0..3000 {
     count = 2 + rng.below(5)
@@ -150,6 +181,26 @@ test "so are the offers for disputes that are full of ties" {
       is_divisible: rng.below(3) == 0,
     })
 
-    check(items, Entitlements { first: 1 + rng.below(3), second: 1 + rng.below(3) })
+    check(items, Entitlements { first: 1 + rng.below(most), second: 1 + rng.below(most) })
+  }
+}
+
+// These often have to split an item to reach the floor, which the others seldom do.
+test "so are the offers for a house that outweighs everything else" {
+  var rng = random.new(23)
+  for _ in 0..1000 {
+    var drafts: List<Draft> = [Draft { first: 6 + rng.below(7), second: 12, is_divisible: false }]
+    for _ in 0..1 + rng.below(3) {
+      drafts.push(Draft {
+        first: rng.below(5),
+        second: rng.below(3),
+        is_divisible: rng.below(4) > 0,
+      })
+    }
+
+    (larger, smaller) = (4 + rng.below(20), 1 + rng.below(3))
+    check(dispute_of(drafts), Entitlements { first: larger, second: smaller })
+    mirror = drafts.map(draft => Draft { ..draft, first: draft.second, second: draft.first })
+    check(dispute_of(mirror), Entitlements { first: smaller, second: larger })
   }
 }
