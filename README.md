@@ -81,9 +81,15 @@ curve treats every item as divisible, and shows only one order of items with the
 
 ## What `fairest` returns
 A division is *workable* if it splits no indivisible item. A party's *standing* is its points divided
-by its entitlement, and the party with the lower standing is *behind*. The *fairest* are the workable
-divisions whose lower standing is as high as it can be, leaving out any that another improves for one
-party without hurting the other. So an uneven settlement beats a level one that's worse for both.
+by its entitlement, and the party with the lower standing is *behind*. A party's *share* is its
+entitlement's share of 100 points, and the *floor* is the larger share minus the smaller: 50 points at
+3 to 1, 98 at 99 to 1, and nothing between equals.
+
+The larger entitlement always gets at least the floor, so it never misses its share by more than the
+other's whole share. Exactly the floor is enough, and a divisible item may be split to reach it. Of the
+workable divisions that keep the floor, the *fairest* are those whose lower standing is as high as it
+can be, leaving out any that another improves for one party without hurting the other. So an uneven
+settlement beats a level one that's worse for both.
 
 That leaves one pair of points, or two with a different party behind in each. `fairest` returns a list
 with an `Offer` for each, and with two, the parties can toss a coin. The first of two puts the larger
@@ -95,7 +101,7 @@ that settlement is the only offer.
 | `settlement` | Who gets what, as a `Settlement`. |
 | `behind` | `:first`, `:second`, or none if the standings are level. |
 | `first_below_ideal`, `second_below_ideal` | How many more points the party would get if every item could be divided, or zero if it gets that much already. |
-| `first_gets_share`, `second_gets_share` | Whether the party gets at least its entitlement's share of 100 points. If not, think about selling something. |
+| `first_gets_share`, `second_gets_share` | Whether the party gets at least its entitlement's share of 100 points. If not, a sale or a payment can make it up. |
 
 The points below the ideal are exact `WideFraction`s. One prints like a `Fraction` and has
 `to_float()`, but its `numerator` and `denominator` are `big.Nat`s, since large entitlements take them
@@ -103,6 +109,10 @@ past an i128.
 
 Whole items can't always give equal points, or half to each party, or be as efficient as a division
 that cuts them. So `fairest` doesn't promise those, and has its own promises below.
+
+No rule can make every such dispute fair to both, and **the smaller entitlement may get nothing**. If
+there's only an indivisible house, the larger entitlement gets it, even at 51 to 49. When a party
+misses its share, a sale or a payment is the way to make it up.
 
 NOTES.md says how ties are broken, and who gets an item that nobody wants.
 
@@ -183,8 +193,10 @@ Of `settle` and `trade_offs`:
 Of `fairest`:
 - Every settlement hands out each item exactly once, and never splits an indivisible one. At most one
   item is split, its portions add up to exactly one, and the points shown are the points received.
-- No workable division, however many divisible items it splits, raises the lower standing, or helps
-  one party without hurting the other.
+- In every offer, the larger entitlement gets at least the floor. So it never gets nothing, and with
+  three times the other's entitlement or more, it gets at least 50 points.
+- No workable division that keeps the floor, however many divisible items it splits, raises the lower
+  standing. No workable division at all helps one party without hurting the other.
 - Every fairest division gives the same points as one of the offers. There's one offer, or two with a
   different party behind in each, in the order given above.
 - The order of the list never changes the points, or whether there's one offer or two.

@@ -2,15 +2,16 @@
 import ./dispute { Entitlements, Item }
 import ./fraction { Fraction }
 import ./proofs/bounds { nobody_gets_more_than_everything }
-import ./proofs/divisions { sharing_everything }
 import ./proofs/divisors { euclid_is_greatest, euclid_scales }
+import ./proofs/flooring { floor_is_by_value }
+import ./proofs/shares { resolution_is_fair }
 import ./proofs/unavoidable { same_points_are_in_reach }
 import ./proofs/uniqueness { resolutions_agree, same_value_is_equal }
 import ./proofs/winners { the_fairest_are_unique }
 import ./rules {
-  Division, adds_up, first_receives, have_same_points, ideal_of, is_efficient, is_improvement,
-  is_out_of_reach, matches, reports_its_points, resolves, second_receives, settlements_of,
-  show_same_points, unit_of,
+  adds_up, are_the_fairest, first_receives, gives_fair_shares, have_same_points, ideal_of,
+  is_out_of_reach, reports_its_points, resolves, second_receives, settlements_of, show_same_points,
+  unit_of,
 }
 import ./settlement { Settlement, Split, Units }
 import ./settling { Resolution, fairest, settle, trade_offs }
@@ -40,13 +41,6 @@ pub fn every_split_can_be_counted(split: Split, units: Units) {
   claim never panics
 
   _ = split.in_units(units)
-}
-
-// Nobody does worse than by taking their entitlement's share of every item.
-spec fn gives_fair_shares(settlement: Settlement, due: Entitlements) -> Bool {
-  first_receives(settlement) * (due.first + due.second) >= 100 * due.first * unit_of(settlement)
-    and second_receives(settlement) * (due.first + due.second)
-      >= 100 * due.second * unit_of(settlement)
 }
 
 pub proof fn nobody_is_shortchanged(items: [Item], due: Entitlements) {
@@ -100,9 +94,11 @@ pub proof fn order_never_changes_the_fairest(items: [Item], relisted: [Item], du
 
 // Whatever counts as fairest, the major partner never leaves with nothing. With three times the
 // other's entitlement, it gets at least half of its points.
-spec fn protects_the_major_partner(settlement: Settlement, due: Entitlements) -> Bool {
-  is_protected(settlement.first_points, due.first, due.second)
-    and is_protected(settlement.second_points, due.second, due.first)
+spec fn protect_the_major_partner(settlements: [Settlement], due: Entitlements) -> Bool {
+  every settlement in settlements {
+    is_protected(settlement.first_points, due.first, due.second)
+      and is_protected(settlement.second_points, due.second, due.first)
+  }
 }
 
 spec fn is_protected(points: Fraction, own: Int, other: Int) -> Bool {
@@ -112,8 +108,20 @@ spec fn is_protected(points: Fraction, own: Int, other: Int) -> Bool {
 
 pub proof fn the_major_partner_is_protected(items: [Item], due: Entitlements) {
   require adds_up(items)
-  claim every settlement in settlements_of(fairest(items, due)) {
-    protects_the_major_partner(settlement, due)
+  claim protect_the_major_partner(settlements_of(fairest(items, due)), due)
+
+  floor_protects(settlements_of(fairest(items, due)), items, due)
+}
+
+proof fn floor_protects(settlements: [Settlement], items: [Item], due: Entitlements) {
+  require are_the_fairest(settlements, items, due)
+  claim protect_the_major_partner(settlements, due)
+
+  prove every settlement in settlements {
+    is_protected(settlement.first_points, due.first, due.second)
+      and is_protected(settlement.second_points, due.second, due.first)
+  } by {
+    floor_is_by_value(settlement, due)
   }
 }
 
@@ -219,51 +227,4 @@ proof fn even_points_are_equal(settlement: Settlement) {
 
   (points, unit) = (first_receives(settlement), unit_of(settlement))
   same_value_is_equal(settlement.first_points, points, unit, settlement.second_points, points, unit)
-}
-
-proof fn resolution_is_fair(resolution: Resolution, items: [Item], due: Entitlements) {
-  require adds_up(items), resolves(resolution, items, due)
-  claim gives_fair_shares(ideal_of(resolution), due)
-
-  if resolution is not :unmatched(_) { efficient_match_is_fair(ideal_of(resolution), items, due) }
-}
-
-// If either party had less than its share then both would, and sharing every item would beat that.
-proof fn efficient_match_is_fair(settlement: Settlement, items: [Item], due: Entitlements) {
-  require adds_up(items), matches(settlement, due)
-  require is_efficient(
-    items,
-    first_receives(settlement),
-    second_receives(settlement),
-    unit_of(settlement),
-  )
-  claim gives_fair_shares(settlement, due)
-
-  (first, second) = (first_receives(settlement), second_receives(settlement))
-  unit = unit_of(settlement)
-  sharing_is_no_better(items, first, second, unit, due.first, due.first + due.second)
-}
-
-proof fn sharing_is_no_better(
-  items: [Item],
-  first: Int,
-  second: Int,
-  unit: Int,
-  share: Int,
-  parts: Int,
-) {
-  require adds_up(items), is_efficient(items, first, second, unit), 0 < share < parts
-  claim not is_improvement(
-    100 * share * unit - first * parts,
-    100 * (parts - share) * unit - second * parts,
-  )
-
-  sharing = Division { shares: repeated(share, items.size), parts }
-  sharing_everything(items, sharing, share)
-}
-
-spec fn repeated(share: Int, count: Int) -> [Int] {
-  claim result.size == max(count, 0) and every other in result { other == share }
-
-  if count <= 0 { [] } else { repeated(share, count - 1) + [share] }
 }

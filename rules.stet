@@ -226,6 +226,13 @@ pub spec fn favors_second(settlement: Settlement, entitlements: Entitlements) ->
     < second_receives(settlement) * entitlements.first
 }
 
+// Nobody does worse than by taking their entitlement's share of every item.
+pub spec fn gives_fair_shares(settlement: Settlement, due: Entitlements) -> Bool {
+  first_receives(settlement) * (due.first + due.second) >= 100 * due.first * unit_of(settlement)
+    and second_receives(settlement) * (due.first + due.second)
+      >= 100 * due.second * unit_of(settlement)
+}
+
 pub spec fn resolves(resolution: Resolution, items: [Item], entitlements: Entitlements) -> Bool {
   match resolution {
     :matched(settlement) => is_sound(settlement, items)

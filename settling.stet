@@ -86,11 +86,14 @@ pub fn settle(
   outcome
 }
 
-// Returns the fairest settlement that splits no indivisible item: whoever is behind does as well as
-// they can, and neither party can gain without the other losing. If a different party could be the
-// one behind, it returns two, for the parties to toss a coin over. The first of those puts the
-// larger entitlement ahead, or the first party if they're equal. Each party's points must add up to
-// a hundred.
+// Returns the fairest settlement that splits no indivisible item and keeps the floor: the larger
+// entitlement gets at least its share of a hundred points, minus the other's. Whoever is behind
+// then does as well as they can, and neither party can gain without the other losing. The smaller
+// entitlement may get nothing.
+//
+// If a different party could be the one behind, it returns two, for the parties to toss a coin
+// over. The first of those puts the larger entitlement ahead, or the first party if they're equal.
+// Each party's points must add up to a hundred.
 pub fn fairest(
   items: [Item],
   entitlements: Entitlements = Entitlements { first: 1, second: 1 },

@@ -1,15 +1,19 @@
-// Finds the fairest divisions that split no indivisible item.
+// Finds the fairest divisions that split no indivisible item, and keep the floor.
 //
 // Once the items that are never split have been allotted, the others make a curve, and the usual
-// procedure finds its fairest point. So this tries each allotment that's worth trying.
+// procedure finds its fairest point. If that's below the floor, the point on the floor is next
+// best. So this tries each allotment that's worth trying.
 import ./allotment { Allotment, efficient_allotments }
 import ./balance { balance, ideal_settlement }
 import ./curve { Curve, corner_at }
 import ./dispute { Entitlements, Item, Party }
+import ./floor
 import ./proofs/completing {
-  arranged, candidates_miss_nothing, completes, is_ready_to_trade, only_unwanted_are_left_out,
-  stopping_completes, wanted,
+  arranged, candidates_miss_nothing, completes, crossing_completes, floor_is_out_of_reach,
+  is_candidate, is_completed, is_ready_to_trade, only_unwanted_are_left_out, stopping_balances,
+  wanted,
 }
+import ./proofs/flooring { floor_can_be_kept }
 import ./proofs/scores { are_rivals }
 import ./proofs/winners { at_most_two_rivals, same_scores_are_the_fairest }
 import ./ranking { rank }
@@ -35,12 +39,9 @@ pub fn fairest_workable(items: [Item], entitlements: Entitlements) -> List<Settl
     only_unwanted_are_left_out(allotment, ranking, items)
   }
 
-  candidates = allotments.map(allotment => completed(allotment, ranking, entitlements))
-  prove every candidate in candidates {
-    reports_its_points(candidate) and is_workable(candidate, wanted(items))
-  }
-
+  candidates = completions(allotments, ranking, entitlements, proof_only(items))
   proof candidates_miss_nothing(candidates, allotments, ranking, items, entitlements)
+  proof floor_can_be_kept(candidates, items, entitlements)
 
   // Of candidates with the same points, this keeps the earliest, whose allotment is preferred.
   fairest = in_toss_order(fairest_of(candidates, entitlements), entitlements)
@@ -76,16 +77,64 @@ pub fn may_be_split(item: Item) -> Bool { item.is_divisible and item.first > 0 a
 
 pub fn stays_whole(item: Item) -> Bool { not is_unwanted(item) and not may_be_split(item) }
 
-// The fairest settlement that keeps to the allotment, and divides the items of the ranking.
-fn completed(allotment: Allotment, ranking: [Item], entitlements: Entitlements) -> Settlement {
+// Completes each allotment that can keep the floor, in order.
+fn completions(
+  allotments: [Allotment],
+  ranking: [Item],
+  entitlements: Entitlements,
+  items: ProofOnly<[Item]>,
+) -> List<Settlement> {
+  proved require is_ready_to_trade(ranking)
+  proved require every allotment in allotments {
+    adds_up(arranged(allotment, ranking))
+      and is_permutation(arranged(allotment, ranking), wanted(items))
+  }
+
+  claim every settlement in result { is_candidate(settlement, wanted(items), entitlements) }
+  claim every allotment in allotments { is_completed(allotment, result, ranking, entitlements) }
+
+  var found = List<Settlement>()
+  for at, allotment in allotments {
+    invariant every earlier in found { is_candidate(earlier, wanted(items), entitlements) }
+    invariant every done in allotments[..at] { is_completed(done, found, ranking, entitlements) }
+
+    if completed(allotment, ranking, entitlements) is some(settlement) { found.push(settlement) }
+  }
+
+  found
+}
+
+// The fairest settlement that keeps the floor and the allotment, and divides the items of the
+// ranking. Returns none if even all of those would leave the larger entitlement below the floor.
+fn completed(allotment: Allotment, ranking: [Item], entitlements: Entitlements) -> Settlement? {
   proved require adds_up(arranged(allotment, ranking)), is_ready_to_trade(ranking)
-  claim is_workable(result, arranged(allotment, ranking))
-  claim reports_its_points(result) and completes(result, allotment, ranking, entitlements)
+  claim if result is some(settlement) {
+    is_candidate(settlement, arranged(allotment, ranking), entitlements)
+  }
+
+  claim completes(result, allotment, ranking, entitlements)
 
   order = allotment.first + ranking + allotment.second
   corners = List.filled_by(ranking.size + 1, at => corner_at(order, allotment.first.size + at))
   curve = Curve { ranking: order, corners }
-  settlement = ideal_settlement(balance(curve, entitlements, proof_only(curve.ranking)))
-  proof stopping_completes(settlement, allotment, ranking, entitlements)
-  settlement
+  balanced = ideal_settlement(balance(curve, entitlements, proof_only(curve.ranking)))
+  proof stopping_balances(balanced, allotment, ranking, entitlements)
+  if floor.is_kept(balanced, entitlements) { return balanced }
+
+  // The smaller entitlement is behind from here on, so it gives up no more than the floor needs.
+  crossing = floor.crossing(curve, entitlements)
+  proof if crossing is some(found) {
+    crossing_completes(found, balanced, allotment, ranking, entitlements)
+  } else {
+    floor_is_out_of_reach(
+      curve.corners[0],
+      curve.corners[ranking.size],
+      balanced,
+      allotment,
+      ranking,
+      entitlements,
+    )
+  }
+
+  crossing
 }

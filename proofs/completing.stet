@@ -1,21 +1,26 @@
-// Why completing each allotment finds a settlement that's as fair as any workable division.
+// Why completing each allotment finds a settlement that's as fair as any workable division that
+// keeps the floor.
 //
 // A workable division hands out the whole items no better than some efficient allotment does. Give
 // each party's points a weight, as in efficiency.stet. The completed allotment has the highest
 // weighted total of any division that starts from it, so the other can only help one party by
 // hurting the other. That lowers the lower standing, unless whoever is behind has no more to gain.
+// flooring.stet has the case where that settlement is below the floor.
 import ../allotment { Allotment }
+import ../curve { Corner }
 import ../dispute { Entitlements, Item }
 import ../ranking { is_ranked }
 import ../rules {
   Division, Score, adds_up, favors_first, favors_second, first_gets, first_receives, first_total,
-  follows, hands_out, has_as_fair, is_in_ratio_order, is_no_less_fair, misses_nothing, score_from,
-  score_of, second_gets, second_receives, second_total, unit_of,
+  follows, hands_out, has_as_fair, has_right_points, is_in_ratio_order, is_no_less_fair,
+  is_workable, keeps_floor, misses_nothing, score_from, score_of, second_gets, second_receives,
+  second_total, unit_of,
 }
 import ../settlement { Settlement }
 import ../workable { may_be_split, stays_whole }
 import ./allotting { all_allot, allots, can_give, cover, offers_as_much }
 import ./efficiency { cut_is_highest, highest }
+import ./flooring { floor_is_fairest, improves, one_side_is_below, past_floor, score_at }
 import ./scores { fairness_is_transitive, lower_scales }
 
 // These two are used in a `proved require`, so they mustn't call ordinary code. See AGENTS.md.
@@ -156,7 +161,7 @@ proof fn workable_is_within(items: [Item], other: Division, allotment: Allotment
 }
 
 // It's as fair as any division that keeps to the allotment, or to a worse one.
-pub spec fn completes(
+pub spec fn is_balanced(
   settlement: Settlement,
   allotment: Allotment,
   ranking: [Item],
@@ -168,25 +173,19 @@ pub spec fn completes(
   }
 }
 
-// `best` has the highest weighted total, and whoever is behind in it has no more to gain.
-proof fn highest_is_fairest(
-  best: Score,
-  other: Score,
-  p: Int,
-  q: Int,
-  top: Int,
+// The same, of the divisions that keep the floor. So it's only none if there aren't any.
+pub spec fn completes(
+  found: Settlement?,
+  allotment: Allotment,
+  ranking: [Item],
   due: Entitlements,
-) {
-  require best.unit > 0, other.unit > 0, p > 0, q > 0
-  require p * best.first + q * best.second == top * best.unit, is_under(other, p, q, top)
-  require best.first * due.second >= best.second * due.first
-    or other.first * best.unit <= best.first * other.unit
-  require best.first * due.second <= best.second * due.first
-    or other.second * best.unit <= best.second * other.unit
-  claim is_no_less_fair(best, other, due)
-
-  mul_monotonic(p * other.first + q * other.second, top * other.unit, best.unit)
-  no_gain_is_free(best, other, due)
+) -> Bool {
+  opaque
+  every other: Score {
+    if is_within(other, allotment, ranking) and keeps_floor(other, due) {
+      found is some(settlement) and is_no_less_fair(score_of(settlement), other, due)
+    }
+  }
 }
 
 // Where one party gains, the other loses, and the one who gains wasn't behind.
@@ -252,6 +251,74 @@ proof fn one_weight_takes_all(ranking: [Item]) {
   claim highest(ranking, 100, 1) == 100 * first_total(ranking)
 }
 
+// It keeps to the allotment, and divides the other items at some point along their ranking.
+pub spec fn extends(settlement: Settlement, allotment: Allotment, ranking: [Item]) -> Bool {
+  order = arranged(allotment, ranking)
+  cut = settlement.first.size - allotment.first.size
+  follows(settlement, order)
+    and hands_out(settlement, order)
+    and 0 <= cut <= ranking.size
+    and (settlement.split is none or cut < ranking.size)
+}
+
+proof fn cut_is_efficient(
+  settlement: Settlement,
+  allotment: Allotment,
+  ranking: [Item],
+  cut: Int,
+  other: Score,
+) {
+  require is_ranked(ranking), every item in ranking { may_be_split(item) }
+  require is_cut_at(settlement, allotment, ranking, cut), is_within(other, allotment, ranking)
+  claim not improves(other, score_of(settlement))
+
+  best = score_of(settlement)
+  if cut == ranking.size {
+    one_weight_takes_all(ranking)
+    highest_is_unimproved(best, other, 100, 1, highest_from(allotment, ranking, 100, 1))
+  } else {
+    (p, q) = (ranking[cut].second, ranking[cut].first)
+    cut_is_highest(ranking, ranking, cut, p, q)
+    highest_is_unimproved(best, other, p, q, highest_from(allotment, ranking, p, q))
+  }
+}
+
+proof fn highest_is_unimproved(best: Score, other: Score, p: Int, q: Int, top: Int) {
+  require best.unit > 0, other.unit > 0, p > 0, q > 0
+  require p * best.first + q * best.second == top * best.unit, is_under(other, p, q, top)
+  claim not improves(other, best)
+
+  mul_monotonic(p * other.first + q * other.second, top * other.unit, best.unit)
+}
+
+// The points at each end of the allotment's stretch of trades.
+spec fn best_for_second(allotment: Allotment, ranking: [Item]) -> Score {
+  Score {
+    first: first_total(allotment.first),
+    second: second_total(allotment.second) + second_total(ranking),
+    unit: 1,
+  }
+}
+
+spec fn best_for_first(allotment: Allotment, ranking: [Item]) -> Score {
+  Score {
+    first: first_total(allotment.first) + first_total(ranking),
+    second: second_total(allotment.second),
+    unit: 1,
+  }
+}
+
+proof fn nothing_passes_the_ends(other: Score, allotment: Allotment, ranking: [Item]) {
+  require is_within(other, allotment, ranking), every item in ranking { may_be_split(item) }
+  claim other.unit > 0
+  claim other.first <= best_for_first(allotment, ranking).first * other.unit
+  claim other.second <= best_for_second(allotment, ranking).second * other.unit
+
+  one_weight_takes_all(ranking)
+  prove is_under(other, 1, 0, highest_from(allotment, ranking, 1, 0))
+  prove is_under(other, 0, 1, highest_from(allotment, ranking, 0, 1))
+}
+
 proof fn cut_is_fairest(
   settlement: Settlement,
   allotment: Allotment,
@@ -266,35 +333,27 @@ proof fn cut_is_fairest(
   require not favors_first(settlement, due) or (settlement.split is none and cut == 0)
   claim is_no_less_fair(score_of(settlement), other, due)
 
-  best = score_of(settlement)
-  one_weight_takes_all(ranking)
-  prove is_under(other, 1, 0, highest_from(allotment, ranking, 1, 0))
-  prove is_under(other, 0, 1, highest_from(allotment, ranking, 0, 1))
-  if cut == ranking.size {
-    highest_is_fairest(best, other, 100, 1, highest_from(allotment, ranking, 100, 1), due)
-  } else {
-    (p, q) = (ranking[cut].second, ranking[cut].first)
-    cut_is_highest(ranking, ranking, cut, p, q)
-    prove if cut == 0 { ranking[cut..] == ranking }
-    highest_is_fairest(best, other, p, q, highest_from(allotment, ranking, p, q), due)
-  }
+  cut_is_efficient(settlement, allotment, ranking, cut, other)
+  nothing_passes_the_ends(other, allotment, ranking)
+  prove if cut == 0 { ranking[cut..] == ranking }
+  prove if cut == ranking.size { ranking[..cut] == ranking }
+  no_gain_is_free(score_of(settlement), other, due)
 }
 
-pub proof fn stopping_completes(
+pub proof fn stopping_balances(
   settlement: Settlement,
   allotment: Allotment,
   ranking: [Item],
   due: Entitlements,
 ) {
-  spec order = arranged(allotment, ranking)
   spec cut = settlement.first.size - allotment.first.size
 
   require is_ranked(ranking), every item in ranking { may_be_split(item) }
-  require follows(settlement, order), hands_out(settlement, order)
-  require 0 <= cut <= ranking.size, settlement.split is none or cut < ranking.size
+  require extends(settlement, allotment, ranking)
   require not favors_second(settlement, due) or (settlement.split is none and cut == ranking.size)
   require not favors_first(settlement, due) or (settlement.split is none and cut == 0)
 
+  claim is_balanced(settlement, allotment, ranking, due)
   claim completes(settlement, allotment, ranking, due)
 
   following_is_cutting(settlement, allotment, ranking, cut)
@@ -303,6 +362,104 @@ pub proof fn stopping_completes(
   } by {
     cut_is_fairest(settlement, allotment, ranking, cut, other, due)
   }
+}
+
+pub proof fn crossing_completes(
+  crossing: Settlement,
+  balanced: Settlement,
+  allotment: Allotment,
+  ranking: [Item],
+  due: Entitlements,
+) {
+  require is_ranked(ranking), every item in ranking { may_be_split(item) }
+  require is_balanced(balanced, allotment, ranking, due), not keeps_floor(score_of(balanced), due)
+  require extends(crossing, allotment, ranking), past_floor(score_of(crossing), due) == 0
+  claim completes(crossing, allotment, ranking, due)
+
+  cut = crossing.first.size - allotment.first.size
+  following_is_cutting(crossing, allotment, ranking, cut)
+  prove every other: Score {
+    if is_within(other, allotment, ranking) and keeps_floor(other, due) {
+      is_no_less_fair(score_of(crossing), other, due)
+    }
+  } by {
+    cut_is_efficient(crossing, allotment, ranking, cut, other)
+    floor_is_fairest(score_of(crossing), score_of(balanced), other, due)
+  }
+}
+
+proof fn allotted_is_received(settlement: Settlement, allotment: Allotment, ranking: [Item]) {
+  require extends(settlement, allotment, ranking)
+  claim first_receives(settlement) >= first_total(allotment.first) * unit_of(settlement)
+  claim second_receives(settlement) >= second_total(allotment.second) * unit_of(settlement)
+
+  cut = settlement.first.size - allotment.first.size
+  following_is_cutting(settlement, allotment, ranking, cut)
+  if settlement.split is some(split) {
+    prove ranking[cut].second <= second_total(ranking[cut..])
+    product_grows(
+      ranking[cut].second,
+      split.first.numerator,
+      second_total(ranking[cut..]),
+      unit_of(settlement),
+    )
+  }
+}
+
+proof fn ends_are_corners(start: Corner, end: Corner, allotment: Allotment, ranking: [Item]) {
+  spec order = arranged(allotment, ranking)
+
+  require has_right_points(start, order), start.cut == allotment.first.size
+  require has_right_points(end, order), end.cut == allotment.first.size + ranking.size
+
+  claim score_at(start) == best_for_second(allotment, ranking)
+  claim score_at(end) == best_for_first(allotment, ranking)
+
+  prove order[..start.cut] == allotment.first and order[start.cut..] == ranking + allotment.second
+  prove order[..end.cut] == allotment.first + ranking and order[end.cut..] == allotment.second
+}
+
+// The stretch is all on one side of the floor, and `balanced` shows that it's the wrong one.
+pub proof fn floor_is_out_of_reach(
+  start: Corner,
+  end: Corner,
+  balanced: Settlement,
+  allotment: Allotment,
+  ranking: [Item],
+  due: Entitlements,
+) {
+  spec order = arranged(allotment, ranking)
+
+  require every item in ranking { may_be_split(item) }
+  require has_right_points(start, order), start.cut == allotment.first.size
+  require has_right_points(end, order), end.cut == allotment.first.size + ranking.size
+  require past_floor(score_at(start), due) > 0 or past_floor(score_at(end), due) < 0
+  require extends(balanced, allotment, ranking), not keeps_floor(score_of(balanced), due)
+
+  claim completes(none, allotment, ranking, due)
+
+  ends_are_corners(start, end, allotment, ranking)
+  allotted_is_received(balanced, allotment, ranking)
+  prove every other: Score {
+    if is_within(other, allotment, ranking) { not keeps_floor(other, due) }
+  } by {
+    nothing_passes_the_ends(other, allotment, ranking)
+    one_side_is_below(score_at(start), score_at(end), score_of(balanced), other, due)
+  }
+}
+
+pub spec fn is_candidate(settlement: Settlement, items: [Item], due: Entitlements) -> Bool {
+  is_workable(settlement, items) and keeps_floor(score_of(settlement), due)
+}
+
+pub spec fn is_completed(
+  allotment: Allotment,
+  candidates: [Settlement],
+  ranking: [Item],
+  due: Entitlements,
+) -> Bool {
+  completes(none, allotment, ranking, due)
+    or any candidate in candidates { completes(candidate, allotment, ranking, due) }
 }
 
 pub proof fn candidates_miss_nothing(
@@ -315,13 +472,15 @@ pub proof fn candidates_miss_nothing(
   spec whole = items.filter(stays_whole)
 
   require adds_up(items), is_permutation(ranking, items.filter(may_be_split))
-  require all_allot(allotments, whole), cover(allotments, whole), candidates.size == allotments.size
-  require every at, allotment in allotments { completes(candidates[at], allotment, ranking, due) }
+  require all_allot(allotments, whole), cover(allotments, whole)
+  require every allotment in allotments { is_completed(allotment, candidates, ranking, due) }
 
   claim misses_nothing(candidates, items, due)
 
   prove every other: Division {
-    if other.spares(items) { has_as_fair(candidates, score_from(items, other), due) }
+    if other.spares(items) and keeps_floor(score_from(items, other), due) {
+      has_as_fair(candidates, score_from(items, other), due)
+    }
   } by {
     held_can_be_given(items, other)
     (first, second) = (held_by_first(items, other), held_by_second(items, other))
@@ -331,6 +490,7 @@ pub proof fn candidates_miss_nothing(
     ) is some(at) {
       prove allots(allotments[at], whole)
       workable_is_within(items, other, allotments[at], ranking)
+      prove is_completed(allotments[at], candidates, ranking, due)
     }
   }
 }
@@ -346,7 +506,9 @@ pub proof fn winners_miss_nothing(
   claim misses_nothing(winners, items, due)
 
   prove every other: Division {
-    if other.spares(items) { has_as_fair(winners, score_from(items, other), due) }
+    if other.spares(items) and keeps_floor(score_from(items, other), due) {
+      has_as_fair(winners, score_from(items, other), due)
+    }
   } by {
     score = score_from(items, other)
     if candidates.first_where(candidate => is_no_less_fair(score_of(candidate), score, due))

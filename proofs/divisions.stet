@@ -111,3 +111,9 @@ proof fn removing_an_item(items: [Item], division: Division, at: Int) {
     prove without(division, at).rest() == without(division.rest(), at - 1)
   }
 }
+
+pub spec fn repeated(share: Int, count: Int) -> [Int] {
+  claim result.size == max(count, 0) and every other in result { other == share }
+
+  if count <= 0 { [] } else { repeated(share, count - 1) + [share] }
+}

@@ -4,17 +4,19 @@ import ../dispute { Entitlements, Item }
 import ../rules {
   Division, Score, adds_up, are_the_fairest, beats, favors_first, favors_second, first_gets,
   has_as_fair, ideal_of, improves_on, is_fairest, is_no_less_fair, is_one_or_a_toss, is_workable,
-  misses_nothing, resolves, score_from, score_of, second_gets, show_same_points,
+  keeps_floor, misses_nothing, resolves, score_from, score_of, second_gets, show_same_points,
 }
 import ../settlement { Settlement }
 import ./completing { no_gain_is_free, winners_miss_nothing }
 import ./divisions { division_of }
 import ./efficiency { none_is_higher }
+import ./flooring { improving_keeps_floor }
 import ./scores { are_rivals, fairer_is_no_lower, fairness_is_transitive, lower_scales }
+import ./shares { resolution_is_fair }
 import ./uniqueness { same_value_is_equal }
 
 pub proof fn beating_is_strict(a: Score, b: Score, due: Entitlements) {
-  require a.unit > 0, b.unit > 0
+  require a.unit > 0, b.unit > 0, keeps_floor(a, due)
   claim beats(a, b, due) == (is_no_less_fair(a, b, due) and not is_no_less_fair(b, a, due))
 
   if is_no_less_fair(a, b, due) { fairer_is_no_lower(a, b, due) }
@@ -23,6 +25,7 @@ pub proof fn beating_is_strict(a: Score, b: Score, due: Entitlements) {
 // Whatever beat one of them would be matched by another, which would then be as fair as that one.
 proof fn rival_is_fairest(rivals: [Settlement], at: Int, items: [Item], due: Entitlements) {
   require are_rivals(rivals, due), misses_nothing(rivals, items, due), 0 <= at < rivals.size
+  require keeps_floor(score_of(rivals[at]), due)
   claim is_fairest(rivals[at], items, due)
 
   own = score_of(rivals[at])
@@ -30,7 +33,8 @@ proof fn rival_is_fairest(rivals: [Settlement], at: Int, items: [Item], due: Ent
     if other.spares(items) { not beats(score_from(items, other), own, due) }
   } by {
     score = score_from(items, other)
-    beating_is_strict(score, own, due)
+    improving_keeps_floor(score, own, due)
+    if keeps_floor(score, due) { beating_is_strict(score, own, due) }
     if rivals.find_where(rival => is_no_less_fair(score_of(rival), score, due)) is some(found) {
       fairness_is_transitive(score_of(rivals[found]), score, own, due)
     }
@@ -72,7 +76,10 @@ pub proof fn at_most_two_rivals(rivals: [Settlement], due: Entitlements) {
 
 pub proof fn rivals_are_the_fairest(rivals: [Settlement], items: [Item], due: Entitlements) {
   require are_rivals(rivals, due), misses_nothing(rivals, items, due), is_one_or_a_toss(rivals, due)
-  require every rival in rivals { is_workable(rival, items) }
+  require every rival in rivals {
+    is_workable(rival, items) and keeps_floor(score_of(rival), due)
+  }
+
   claim are_the_fairest(rivals, items, due)
 
   prove every at, rival in rivals { is_fairest(rival, items, due) } by {
@@ -81,6 +88,7 @@ pub proof fn rivals_are_the_fairest(rivals: [Settlement], items: [Item], due: En
 }
 
 // A settlement that's reached is efficient, and whoever is behind in it has all of their points.
+// It gives each party its share, which is more than the floor.
 pub proof fn reached_is_the_fairest(resolution: Resolution, items: [Item], due: Entitlements) {
   require adds_up(items), resolves(resolution, items, due), resolution is not :indivisible(_)
   claim are_the_fairest([ideal_of(resolution)], items, due)
@@ -95,6 +103,7 @@ pub proof fn reached_is_the_fairest(resolution: Resolution, items: [Item], due: 
     no_gain_is_free(best, score_from(items, other), due)
   }
 
+  resolution_is_fair(resolution, items, due)
   rivals_are_the_fairest([reached], items, due)
 }
 
@@ -118,6 +127,7 @@ pub proof fn same_scores_are_the_fairest(
     are_rivals(rivals, due),
     is_one_or_a_toss(rivals, due)
   require every candidate in candidates { has_as_fair(rivals, score_of(candidate), due) }
+  require every rival in rivals { keeps_floor(score_of(rival), due) }
   require settlements.size == rivals.size
   require every at, settlement in settlements {
     is_workable(settlement, items) and score_of(settlement) == score_of(rivals[at])
@@ -139,7 +149,11 @@ spec fn are_alike(a: Settlement, b: Settlement, due: Entitlements) -> Bool {
 }
 
 proof fn equally_fair_is_equal(a: Score, b: Score, due: Entitlements) {
-  require a.unit > 0, b.unit > 0, is_no_less_fair(b, a, due), not beats(b, a, due)
+  require a.unit > 0,
+    b.unit > 0,
+    keeps_floor(b, due),
+    is_no_less_fair(b, a, due),
+    not beats(b, a, due)
   claim a.first * b.unit == b.first * a.unit and a.second * b.unit == b.second * a.unit
   claim (lead_of(a, due) > 0) == (lead_of(b, due) > 0)
     and (lead_of(a, due) < 0) == (lead_of(b, due) < 0)
@@ -155,7 +169,7 @@ proof fn fairest_has_a_twin(
   relisted: [Item],
   due: Entitlements,
 ) {
-  require is_workable(own, items), is_fairest(own, items, due)
+  require is_workable(own, items), keeps_floor(score_of(own), due), is_fairest(own, items, due)
   require are_the_fairest(others, relisted, due), is_permutation(relisted, items)
   claim any other in others { are_alike(own, other, due) }
 

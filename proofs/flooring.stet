@@ -1,0 +1,197 @@
+// Why a settlement that's exactly on the floor is the fairest, where the balanced one is below it.
+import ../curve { Corner, Curve }
+import ../dispute { Entitlements, Item }
+import ../fraction { Fraction }
+import ../rules {
+  Division, Score, adds_up, follows, hands_out, has_as_fair, has_value, is_improvement,
+  is_no_less_fair, keeps_floor, lower_of, misses_nothing, reports_its_points, score_from, score_of,
+}
+import ../settlement { Settlement }
+import ./crossing { first_between, second_between }
+import ./divisions { repeated, sharing_everything }
+import ./scores { lower_scales }
+
+// How far the score is past the floor, going toward the first party's best.
+pub spec fn past_floor(score: Score, due: Entitlements) -> Int {
+  total = due.first + due.second
+  if due.first >= due.second {
+    score.first * total - 100 * (due.first - due.second) * score.unit
+  } else {
+    100 * (due.second - due.first) * score.unit - score.second * total
+  }
+}
+
+pub spec fn score_at(corner: Corner) -> Score {
+  Score { first: corner.first_points, second: corner.second_points, unit: 1 }
+}
+
+pub spec fn stops_on_floor(settlement: Settlement, curve: Curve, due: Entitlements) -> Bool {
+  if curve.corners.size == 0 { return false }
+  (start, end) = (curve.corners[0].cut, curve.corners[curve.corners.size - 1].cut)
+  hands_out(settlement, curve.ranking)
+    and reports_its_points(settlement)
+    and follows(settlement, curve.ranking)
+    and start <= settlement.first.size <= end
+    and (settlement.split is none or settlement.first.size < end)
+    and past_floor(score_of(settlement), due) == 0
+}
+
+pub spec fn is_all_on_one_side(curve: Curve, due: Entitlements) -> Bool {
+  corners = curve.corners
+  corners.size > 0
+    and (past_floor(score_at(corners[0]), due) > 0
+      or past_floor(score_at(corners[corners.size - 1]), due) < 0)
+}
+
+pub proof fn floor_is_by_value(settlement: Settlement, due: Entitlements) {
+  spec points = if due.first >= due.second {
+    settlement.first_points
+  } else {
+    settlement.second_points
+  }
+
+  spec gap = max(due.first, due.second) - min(due.first, due.second)
+
+  require reports_its_points(settlement)
+
+  claim keeps_floor(score_of(settlement), due)
+    == (points.numerator * (due.first + due.second) >= 100 * gap * points.denominator)
+
+  score = score_of(settlement)
+  received = if due.first >= due.second { score.first } else { score.second }
+  bound_is_by_value(points, received, score.unit, due.first + due.second, 100 * gap)
+}
+
+pub proof fn bound_is_by_value(
+  points: Fraction,
+  received: Int,
+  unit: Int,
+  factor: Int,
+  bound: Int,
+) {
+  require unit > 0, has_value(points, received, unit)
+  claim (points.numerator * factor >= bound * points.denominator)
+    == (received * factor >= bound * unit)
+}
+
+pub proof fn split_is_on_floor(from: Corner, to: Corner, due: Entitlements, portion: Fraction) {
+  spec shortfall = -past_floor(score_at(from), due)
+  spec between = Score {
+    first: first_between(from, to, portion),
+    second: second_between(from, to, portion),
+    unit: portion.denominator,
+  }
+
+  require has_value(portion, shortfall, shortfall + past_floor(score_at(to), due))
+
+  claim past_floor(between, due) == 0
+}
+
+// `a` helps one party without hurting the other.
+pub spec fn improves(a: Score, b: Score) -> Bool {
+  is_improvement(a.first * b.unit - b.first * a.unit, a.second * b.unit - b.second * a.unit)
+}
+
+// Two amounts compare as they do with a bound that's between them.
+proof fn bound_is_between(a: Int, a_unit: Int, b: Int, b_unit: Int, total: Int, bound: Int) {
+  require a_unit > 0, b_unit > 0, total > 0
+  claim if a * total <= bound * a_unit and bound * b_unit <= b * total { a * b_unit <= b * a_unit }
+  claim if a * total < bound * a_unit and bound * b_unit <= b * total { a * b_unit < b * a_unit }
+}
+
+pub proof fn improving_keeps_floor(a: Score, b: Score, due: Entitlements) {
+  require a.unit > 0, b.unit > 0, keeps_floor(b, due)
+  claim if improves(a, b) { keeps_floor(a, due) }
+
+  total = due.first + due.second
+  if due.first > due.second {
+    bound_is_between(a.first, a.unit, b.first, b.unit, total, 100 * (due.first - due.second))
+  } else if due.second > due.first {
+    bound_is_between(a.second, a.unit, b.second, b.unit, total, 100 * (due.second - due.first))
+  }
+}
+
+pub proof fn one_side_is_below(
+  start: Score,
+  end: Score,
+  below: Score,
+  other: Score,
+  due: Entitlements,
+) {
+  require start.unit == 1, end.unit == 1, below.unit > 0, other.unit > 0
+  require past_floor(start, due) > 0 or past_floor(end, due) < 0, not keeps_floor(below, due)
+  require below.first >= start.first * below.unit, below.second >= end.second * below.unit
+  require other.first <= end.first * other.unit, other.second <= start.second * other.unit
+  claim not keeps_floor(other, due)
+
+  total = due.first + due.second
+  if due.first > due.second {
+    floor = 100 * (due.first - due.second)
+    bound_is_between(below.first, below.unit, start.first, 1, total, floor)
+    bound_is_between(end.first, 1, other.first, other.unit, total, floor)
+  } else {
+    floor = 100 * (due.second - due.first)
+    bound_is_between(below.second, below.unit, end.second, 1, total, floor)
+    bound_is_between(start.second, 1, other.second, other.unit, total, floor)
+  }
+}
+
+proof fn less_is_transitive(
+  a: Int,
+  a_unit: Int,
+  b: Int,
+  b_unit: Int,
+  c: Int,
+  c_unit: Int,
+  factor: Int,
+) {
+  require a_unit > 0, b_unit > 0, c_unit > 0, factor > 0
+  require a * b_unit < b * a_unit * factor, b * c_unit < c * b_unit
+  claim a * c_unit < c * a_unit * factor
+}
+
+// Going above the floor costs the smaller entitlement, whose standing is then below `best`'s. It
+// also takes the lower standing below `balanced`'s, which gives the larger entitlement less than
+// `best` does.
+pub proof fn floor_is_fairest(best: Score, balanced: Score, other: Score, due: Entitlements) {
+  require best.unit > 0, balanced.unit > 0, other.unit > 0
+  require past_floor(best, due) == 0, not keeps_floor(balanced, due), keeps_floor(other, due)
+  require not improves(other, best), is_no_less_fair(balanced, other, due)
+  claim is_no_less_fair(best, other, due)
+
+  (total, low) = (due.first + due.second, lower_of(other, due))
+  lower_scales(best, due, other.unit)
+  lower_scales(balanced, due, other.unit)
+  lower_scales(other, due, best.unit)
+  if due.first > due.second {
+    floor = 100 * (due.first - due.second)
+    bound_is_between(balanced.first, balanced.unit, other.first, other.unit, total, floor)
+    bound_is_between(balanced.first, balanced.unit, best.first, best.unit, total, floor)
+    bound_is_between(best.first, best.unit, other.first, other.unit, total, floor)
+    less_is_transitive(
+      low, other.unit, balanced.first, balanced.unit, best.first, best.unit, due.second,
+    )
+    scaling_keeps_order(other.second * best.unit, best.second * other.unit, due.first)
+  } else {
+    floor = 100 * (due.second - due.first)
+    bound_is_between(balanced.second, balanced.unit, other.second, other.unit, total, floor)
+    bound_is_between(balanced.second, balanced.unit, best.second, best.unit, total, floor)
+    bound_is_between(best.second, best.unit, other.second, other.unit, total, floor)
+    less_is_transitive(
+      low, other.unit, balanced.second, balanced.unit, best.second, best.unit, due.first,
+    )
+    scaling_keeps_order(other.first * best.unit, best.first * other.unit, due.second)
+  }
+}
+
+// Giving everything to the larger entitlement is workable, and keeps the floor.
+pub proof fn floor_can_be_kept(candidates: [Settlement], items: [Item], due: Entitlements) {
+  require adds_up(items), misses_nothing(candidates, items, due)
+  claim candidates.size > 0
+
+  share = if due.first >= due.second { 1 } else { 0 }
+  everything = Division { shares: repeated(share, items.size), parts: 1 }
+  sharing_everything(items, everything, share)
+  prove everything.spares(items) and keeps_floor(score_from(items, everything), due)
+  prove has_as_fair(candidates, score_from(items, everything), due)
+}
