@@ -4,9 +4,7 @@ import ./curve { Corner, Curve, moves_one_item }
 import ./dispute { Entitlements, total_points }
 import ./fraction
 import ./proofs/crossing { cuts_are_consecutive, is_stretch }
-import ./proofs/flooring {
-  floor_is_by_value, is_all_on_one_side, split_is_on_floor, stops_on_floor,
-}
+import ./proofs/flooring { floor_is_by_value, is_all_on_one_side, stops_on_floor }
 import ./rules { keeps_floor, reports_its_points, score_of }
 import ./settlement { Settlement, at_corner, past_corner }
 import ./wide
@@ -43,7 +41,6 @@ pub fn crossing(curve: Curve, entitlements: Entitlements) -> Settlement? {
   shortfall = -overshoot(before, entitlements)
   portion = fraction.reduced(shortfall, shortfall + excess)
   proof moves_one_item(ranking, before, after)
-  proof split_is_on_floor(before, after, entitlements, portion)
   past_corner(ranking, before, portion)
 }
 

@@ -45,7 +45,6 @@ pub fn fairest_workable(items: [Item], entitlements: Entitlements) -> List<Settl
 
   // Of candidates with the same points, this keeps the earliest, whose allotment is preferred.
   fairest = in_toss_order(fairest_of(candidates, entitlements), entitlements)
-  prove every settlement in fairest { is_workable(settlement, wanted(items)) }
   settlements = fairest.map(settlement => with_unwanted(settlement, items))
   proof same_scores_are_the_fairest(settlements, fairest, candidates, items, entitlements)
   settlements
@@ -95,7 +94,6 @@ fn completions(
 
   var found = List<Settlement>()
   for at, allotment in allotments {
-    invariant every earlier in found { is_candidate(earlier, wanted(items), entitlements) }
     invariant every done in allotments[..at] { is_completed(done, found, ranking, entitlements) }
 
     if completed(allotment, ranking, entitlements) is some(settlement) { found.push(settlement) }

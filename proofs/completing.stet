@@ -274,6 +274,7 @@ proof fn cut_is_efficient(
 
   best = score_of(settlement)
   if cut == ranking.size {
+    // With these weights, every item weighs most for the first party.
     one_weight_takes_all(ranking)
     highest_is_unimproved(best, other, 100, 1, highest_from(allotment, ranking, 100, 1))
   } else {
@@ -313,10 +314,6 @@ proof fn nothing_passes_the_ends(other: Score, allotment: Allotment, ranking: [I
   claim other.unit > 0
   claim other.first <= best_for_first(allotment, ranking).first * other.unit
   claim other.second <= best_for_second(allotment, ranking).second * other.unit
-
-  one_weight_takes_all(ranking)
-  prove is_under(other, 1, 0, highest_from(allotment, ranking, 1, 0))
-  prove is_under(other, 0, 1, highest_from(allotment, ranking, 0, 1))
 }
 
 proof fn cut_is_fairest(
@@ -335,8 +332,6 @@ proof fn cut_is_fairest(
 
   cut_is_efficient(settlement, allotment, ranking, cut, other)
   nothing_passes_the_ends(other, allotment, ranking)
-  prove if cut == 0 { ranking[cut..] == ranking }
-  prove if cut == ranking.size { ranking[..cut] == ranking }
   no_gain_is_free(score_of(settlement), other, due)
 }
 
@@ -414,9 +409,6 @@ proof fn ends_are_corners(start: Corner, end: Corner, allotment: Allotment, rank
 
   claim score_at(start) == best_for_second(allotment, ranking)
   claim score_at(end) == best_for_first(allotment, ranking)
-
-  prove order[..start.cut] == allotment.first and order[start.cut..] == ranking + allotment.second
-  prove order[..end.cut] == allotment.first + ranking and order[end.cut..] == allotment.second
 }
 
 // The stretch is all on one side of the floor, and `balanced` shows that it's the wrong one.
@@ -488,9 +480,7 @@ pub proof fn candidates_miss_nothing(
     if allotments.find_where(
       allotment => allotment.first_points >= first and allotment.second_points >= second
     ) is some(at) {
-      prove allots(allotments[at], whole)
       workable_is_within(items, other, allotments[at], ranking)
-      prove is_completed(allotments[at], candidates, ranking, due)
     }
   }
 }

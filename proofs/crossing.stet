@@ -35,12 +35,12 @@ pub spec fn stops_on(settlement: Settlement, curve: Curve, due: Entitlements) ->
 }
 
 // The points at `portion` of the way between two corners, in units of 1 / portion.denominator.
-pub spec fn first_between(from: Corner, to: Corner, portion: Fraction) -> Int {
+spec fn first_between(from: Corner, to: Corner, portion: Fraction) -> Int {
   from.first_points * portion.denominator
     + (to.first_points - from.first_points) * portion.numerator
 }
 
-pub spec fn second_between(from: Corner, to: Corner, portion: Fraction) -> Int {
+spec fn second_between(from: Corner, to: Corner, portion: Fraction) -> Int {
   from.second_points * portion.denominator
     - (from.second_points - to.second_points) * portion.numerator
 }

@@ -3,11 +3,10 @@ import ../curve { Corner, Curve }
 import ../dispute { Entitlements, Item }
 import ../fraction { Fraction }
 import ../rules {
-  Division, Score, adds_up, follows, hands_out, has_as_fair, has_value, is_improvement,
-  is_no_less_fair, keeps_floor, lower_of, misses_nothing, reports_its_points, score_from, score_of,
+  Division, Score, adds_up, follows, hands_out, has_value, is_improvement, is_no_less_fair,
+  keeps_floor, lower_of, misses_nothing, reports_its_points, score_from, score_of,
 }
 import ../settlement { Settlement }
-import ./crossing { first_between, second_between }
 import ./divisions { repeated, sharing_everything }
 import ./scores { lower_scales }
 
@@ -62,29 +61,10 @@ pub proof fn floor_is_by_value(settlement: Settlement, due: Entitlements) {
   bound_is_by_value(points, received, score.unit, due.first + due.second, 100 * gap)
 }
 
-pub proof fn bound_is_by_value(
-  points: Fraction,
-  received: Int,
-  unit: Int,
-  factor: Int,
-  bound: Int,
-) {
+proof fn bound_is_by_value(points: Fraction, received: Int, unit: Int, factor: Int, bound: Int) {
   require unit > 0, has_value(points, received, unit)
   claim (points.numerator * factor >= bound * points.denominator)
     == (received * factor >= bound * unit)
-}
-
-pub proof fn split_is_on_floor(from: Corner, to: Corner, due: Entitlements, portion: Fraction) {
-  spec shortfall = -past_floor(score_at(from), due)
-  spec between = Score {
-    first: first_between(from, to, portion),
-    second: second_between(from, to, portion),
-    unit: portion.denominator,
-  }
-
-  require has_value(portion, shortfall, shortfall + past_floor(score_at(to), due))
-
-  claim past_floor(between, due) == 0
 }
 
 // `a` helps one party without hurting the other.
@@ -102,13 +82,6 @@ proof fn bound_is_between(a: Int, a_unit: Int, b: Int, b_unit: Int, total: Int, 
 pub proof fn improving_keeps_floor(a: Score, b: Score, due: Entitlements) {
   require a.unit > 0, b.unit > 0, keeps_floor(b, due)
   claim if improves(a, b) { keeps_floor(a, due) }
-
-  total = due.first + due.second
-  if due.first > due.second {
-    bound_is_between(a.first, a.unit, b.first, b.unit, total, 100 * (due.first - due.second))
-  } else if due.second > due.first {
-    bound_is_between(a.second, a.unit, b.second, b.unit, total, 100 * (due.second - due.first))
-  }
 }
 
 pub proof fn one_side_is_below(
@@ -165,22 +138,18 @@ pub proof fn floor_is_fairest(best: Score, balanced: Score, other: Score, due: E
   lower_scales(other, due, best.unit)
   if due.first > due.second {
     floor = 100 * (due.first - due.second)
-    bound_is_between(balanced.first, balanced.unit, other.first, other.unit, total, floor)
     bound_is_between(balanced.first, balanced.unit, best.first, best.unit, total, floor)
     bound_is_between(best.first, best.unit, other.first, other.unit, total, floor)
     less_is_transitive(
       low, other.unit, balanced.first, balanced.unit, best.first, best.unit, due.second,
     )
-    scaling_keeps_order(other.second * best.unit, best.second * other.unit, due.first)
   } else {
     floor = 100 * (due.second - due.first)
-    bound_is_between(balanced.second, balanced.unit, other.second, other.unit, total, floor)
     bound_is_between(balanced.second, balanced.unit, best.second, best.unit, total, floor)
     bound_is_between(best.second, best.unit, other.second, other.unit, total, floor)
     less_is_transitive(
       low, other.unit, balanced.second, balanced.unit, best.second, best.unit, due.first,
     )
-    scaling_keeps_order(other.first * best.unit, best.first * other.unit, due.second)
   }
 }
 
@@ -192,6 +161,4 @@ pub proof fn floor_can_be_kept(candidates: [Settlement], items: [Item], due: Ent
   share = if due.first >= due.second { 1 } else { 0 }
   everything = Division { shares: repeated(share, items.size), parts: 1 }
   sharing_everything(items, everything, share)
-  prove everything.spares(items) and keeps_floor(score_from(items, everything), due)
-  prove has_as_fair(candidates, score_from(items, everything), due)
 }

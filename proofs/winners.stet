@@ -33,6 +33,8 @@ proof fn rival_is_fairest(rivals: [Settlement], at: Int, items: [Item], due: Ent
     if other.spares(items) { not beats(score_from(items, other), own, due) }
   } by {
     score = score_from(items, other)
+
+    // Whatever improved on it would keep the floor too, so no other division matters.
     improving_keeps_floor(score, own, due)
     if keeps_floor(score, due) { beating_is_strict(score, own, due) }
     if rivals.find_where(rival => is_no_less_fair(score_of(rival), score, due)) is some(found) {
@@ -178,7 +180,6 @@ proof fn fairest_has_a_twin(
     and division_of(own, relisted).spares(relisted)
   if others.first_where(other => is_no_less_fair(score_of(other), a, due)) is some(twin) {
     b = score_of(twin)
-    prove is_workable(twin, items)
     prove score_from(items, division_of(twin, items)) == b
       and division_of(twin, items).spares(items)
     equally_fair_is_equal(a, b, due)
