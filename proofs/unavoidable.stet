@@ -126,6 +126,10 @@ proof fn as_good_is_equal(
   claim first * unit_of(ideal) == first_receives(ideal) * parts
 
   (p, q, unit) = (like.second, like.first, unit_of(ideal))
+
+  // Neither party has less, and the weighted total is no higher.
+  mul_monotonic(p * first + q * second, highest(items, p, q) * parts, unit)
+  mul_monotonic(second_receives(ideal) * parts, second * unit, q)
   scaling_keeps_order(first * unit, first_receives(ideal) * parts, p)
 }
 
