@@ -214,7 +214,8 @@ Of `in_units`, for any positive number of units:
 
 ## What's only tested
 - If your own program says `must not panic`, `stet release` accepts its calls to `settle`,
-  `trade_offs`, `fairest` and `in_units`, with no proof from you. callers/ has such programs, and
+  `trade_offs`, `fairest` and `in_units`, with no proof from you. It only has to check numbers from
+  outside with `Points.of`, `Entitlement.of` and `Units.of`. callers/ has such programs, and
   slow/release_callers.sh releases them.
 - The points agree with a plain version that moves items across one at a time.
 - Which order `settle` picks, when several would spare an item that can't be divided.
