@@ -1,4 +1,4 @@
-import settling { Entitlements, Item, Offer, WrongTotal, fairest, settle }
+import settling { Counts, Entitlements, Item, Offer, WrongTotal, fairest, settle }
 import ./disputes { indivisible, item, pottery, summary }
 
 fn described(offer: Offer) -> Text {
@@ -55,6 +55,11 @@ test "if either party could be behind, there's a settlement for each" {
     "{pair} = 55 | B = 45; second behind; below 0 and 5; shares true and false",
     "B = 45 | {pair} = 55; first behind; below 5 and 0; shares false and true",
   ]
+}
+
+test "items that share a name are handed out separately" {
+  items = [indivisible("van", 30, 30), indivisible("van", 30, 30), indivisible("kiln", 40, 40)]
+  expect settled(items, 1, 1) == ["van + van = 60 | kiln = 40", "kiln = 40 | van + van = 60"]
 }
 
 test "the larger entitlement is ahead in the first of two settlements" {
@@ -169,6 +174,47 @@ test "an item is split to reach the floor" {
 
   expect offered(swapped(farm()), 1, 9) == [
     "cash + 11/24 stock = 173/24 | house + 13/24 stock = 80; first behind; below 15859/5208 and 2665/217; shares false and false",
+  ]
+}
+
+test "nothing is split if whole items reach the floor exactly" {
+  items = [indivisible("house", 67, 89), item("stock", 13, 4), item("cash", 20, 7)]
+  expect offered(items, 9, 1) == [
+    "house + stock = 80 | cash = 7; second behind; below 2665/217 and 706/217; shares false and false",
+  ]
+}
+
+test "tied items reach the floor in their listed order" {
+  items = [
+    indivisible("house", 67, 89),
+    item("stock", 12, 3),
+    item("tools", 12, 3),
+    item("cash", 9, 5),
+  ]
+
+  expect settled(items, 9, 1) == ["house + stock + 1/12 tools = 80 | cash + 11/12 tools = 31/4"]
+}
+
+test "an item that's split to reach the second party's floor can be counted in units" {
+  items = [
+    indivisible("house", 89, 67),
+    indivisible("files", 0, 0),
+    item("stock", 7, 24),
+    item("cash", 4, 9),
+  ]
+
+  [offer] = fairest(items, Entitlements { first: 10, second: 90 }) else panic("two")
+  expect summary(offer.settlement)
+    == "cash + files + 11/24 stock = 173/24 | house + 13/24 stock = 80"
+  stock = offer.settlement.split else panic("nothing is split")
+  expect stock.in_units() == Counts { first: 46, second: 54 }
+  expect stock.in_units(12) == Counts { first: 6, second: 6 }
+}
+
+test "the floor is passed if nothing can be split to reach it" {
+  items = farm().map(lot => Item { ..lot, is_divisible: false })
+  expect offered(items, 9, 1) == [
+    "house + stock = 91 | cash = 4; second behind; below 278/217 and 1357/217; shares true and false",
   ]
 }
 

@@ -1,4 +1,4 @@
-import settling { Entitlement, Entitlements, Item, Points, WrongTotal, settle }
+import settling { Entitlement, Entitlements, Item, Points, WrongTotal, fairest, settle, trade_offs }
 import ./disputes { divorce, indivisible, item, summary }
 
 fn settled(items: [Item], first: Int = 1, second: Int = 1) -> Text {
@@ -77,6 +77,14 @@ test "it doesn't matter that an item can't be divided, if it needn't be" {
 }
 
 expect settle([item("van", 100, 99)]) fails WrongTotal { party: :second, total: 99 }
+
+test "if both totals are wrong, every call names the first party's" {
+  items = [item("van", 60, 70), item("kiln", 39, 31)]
+  refusal = "the first party's points add up to 99, and must add up to 100"
+  expect ("{settle(items)}" catch e { "{e}" }) == refusal
+  expect ("{trade_offs(items)}" catch e { "{e}" }) == refusal
+  expect ("{fairest(items)}" catch e { "{e}" }) == refusal
+}
 
 test "points run from 0 to 100, and entitlements are positive" {
   expect Points.of(each(0, 100)) is not none

@@ -1,4 +1,4 @@
-import settling { Entitlements, Item, settle, trade_offs }
+import settling { Entitlements, Item, fairest, settle, trade_offs }
 import ./disputes { Draft, Drafts, dispute_of, indivisible, item, names, summary }
 
 fn matched(items: [Item], first: Int = 1, second: Int = 1) -> Text? {
@@ -14,6 +14,17 @@ fn alternatives(items: [Item]) -> Text? {
 test "of tied items, those listed earlier go to the first party" {
   expect matched([item("van", 45, 45), item("kiln", 45, 45), item("cash", 10, 10)])
     == "van + 1/9 kiln = 50 | cash + 8/9 kiln = 50"
+}
+
+test "the listed order of tied items can decide whether anything is split" {
+  (cash, stock, tools) = (item("cash", 40, 40), item("stock", 50, 50), item("tools", 10, 10))
+  (items, expected) = each(
+    ([cash, stock, tools], "cash + 1/5 stock = 50 | tools + 4/5 stock = 50"),
+    ([stock, cash, tools], "stock = 50 | cash + tools = 50"),
+  )
+
+  expect matched(items) == expected
+  expect fairest(items).map(offer => summary(offer.settlement)) == [expected]
 }
 
 test "a tied item that can be divided is split in place of one that can't" {

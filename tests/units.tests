@@ -54,6 +54,13 @@ test "if both counts end in a half, only the first party's goes up" {
     == Counts { first: 4_611_686_018_427_387_904, second: 4_611_686_018_427_387_903 }
 }
 
+test "the ideal's split can be counted, though its item can't be divided" {
+  :indivisible(choice) = settle(pottery()).resolution else panic("the van was divided")
+  van = choice.ideal.split else panic("nothing is split")
+  expect "{van.item.name}: {van.first} to {van.second}" == "van: 2/3 to 1/3"
+  expect van.in_units() == Counts { first: 67, second: 33 }
+}
+
 test "the largest entitlements and number of units are exact" {
   most = Int.max_value()
   sign = split_of(pottery(), most, most - 1)
