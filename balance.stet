@@ -2,15 +2,15 @@
 //
 // The procedure gives each item to whoever values it more, which is a corner of the curve. Moving
 // the most closely valued item across is a step to the next corner, so it ends at this same point.
-import ./curve { Corner, Curve, moves_one_item }
+import ./curve { Curve, moves_one_item }
 import ./dispute { Entitlements, Item }
-import ./fraction
-import ./proofs/crossing {
-  cuts_are_consecutive, is_stretch, split_is_efficient, split_matches, stops_on,
+import ./proofs/resolving { neighbors_favor_each_party, stop_is_sound }
+import ./proofs/walking { cuts_are_consecutive, is_stretch, lead_of, stops_on }
+import ./rules {
+  follows, ideal_of, is_frontier, is_in_ratio_order, matches, resolves, score_at, score_of, spans,
 }
-import ./ranking { is_ranked }
-import ./rules { are_neighbors, follows, ideal_of, is_frontier, resolves, spans }
-import ./settlement { Settlement, at_corner, past_corner }
+import ./settlement { Settlement, at_corner }
+import ./walk { Stop, Target, walk }
 
 pub type Resolution =
   // The parties' points are exactly in the ratio of their entitlements.
@@ -25,52 +25,52 @@ pub type Resolution =
 // `item`, which is the one that `ideal` splits.
 pub data Alternatives { item: Item, ideal: Settlement, to_first: Settlement, to_second: Settlement }
 
-// The curve may be just a stretch of trades, as when some items have been allotted already.
 // `items` is the list that the caller gave, which only the claims need.
 pub fn balance(curve: Curve, entitlements: Entitlements, items: ProofOnly<[Item]>) -> Resolution {
-  spec is_whole_curve =
-    spans(curve, items) and is_frontier(curve, items) and is_ranked(curve.ranking)
-
-  proved require is_stretch(curve)
-  claim if result is :indivisible(choice) { are_neighbors(choice) }
-  claim if is_whole_curve { resolves(result, items, entitlements) }
-  claim stops_on(ideal_of(result), curve, entitlements)
+  proved require spans(curve, items), is_frontier(curve, items), is_in_ratio_order(curve.ranking)
+  claim resolves(result, items, entitlements)
   claim follows(ideal_of(result), curve.ranking)
   claim ideal_of(result).first.size >= curve.corners[0].cut
   claim if result is :indivisible(choice) { choice.item.first > 0 }
 
+  Stop { settlement, is_on_target } = balanced_point(curve, entitlements)
+  proof cuts_are_consecutive(curve.corners, curve.corners.size - 1)
+  proof stop_is_sound(settlement, curve, lead_of(score_of(settlement), entitlements), items)
+  if not is_on_target { return :unmatched(settlement) }
+  split = settlement.split else return :matched(settlement)
+  if split.item.is_divisible { return :matched(settlement) }
+
   Curve { ranking, corners } = curve
-  proof cuts_are_consecutive(corners, corners.size - 1)
-  reached = corners.find_where(corner => lead(corner, entitlements) >= 0)
-    else return :unmatched(at_corner(ranking, corners[corners.size - 1]))
-
-  after = corners[reached]
-  proof cuts_are_consecutive(corners, reached)
-  excess = lead(after, entitlements)
-  if excess == 0 { return :matched(at_corner(ranking, after)) }
-  if reached == 0 { return :unmatched(at_corner(ranking, after)) }
-
-  // The lead grows evenly between two corners, so this portion of the item brings it to zero.
-  before = corners[reached - 1]
-  shortfall = -lead(before, entitlements)
-  portion = fraction.reduced(shortfall, shortfall + excess)
+  at = settlement.first.size - corners[0].cut
+  (before, after) = (corners[at], corners[at + 1])
+  proof cuts_are_consecutive(corners, at)
   proof moves_one_item(ranking, before, after)
-
-  // The point at that portion is in the right ratio, and is as efficient as the corners beside it.
-  proof split_matches(before, after, entitlements, portion)
-  proof if is_whole_curve { split_is_efficient(items, ranking, before, after, portion) }
-
-  item = ranking[before.cut]
-  ideal = past_corner(ranking, before, portion)
-  if item.is_divisible { return :matched(ideal) }
-
-  prove ranking[..after.cut] == ideal.first + [item] and ranking[after.cut..] == ideal.second
+  proof neighbors_favor_each_party(
+    score_of(settlement),
+    score_at(before),
+    score_at(after),
+    entitlements,
+  )
+  prove ranking[..before.cut] == settlement.first and ranking[before.cut] == split.item
+  prove ranking[..after.cut] == settlement.first + [split.item]
+  prove ranking[after.cut..] == settlement.second
   :indivisible(Alternatives {
-    item,
-    ideal,
+    item: split.item,
     to_first: at_corner(ranking, after),
     to_second: at_corner(ranking, before),
+    ideal: settlement,
   })
+}
+
+// Where the standings are level on a stretch of trades, or else the end that's best for whoever is
+// short.
+pub fn balanced_point(curve: Curve, entitlements: Entitlements) -> Stop {
+  proved require is_stretch(curve)
+  claim stops_on(result.settlement, curve, lead_of(score_of(result.settlement), entitlements))
+  claim result.is_on_target == matches(result.settlement, entitlements)
+
+  Entitlements { first, second } = entitlements
+  walk(curve, Target { first_weight: second, second_weight: first, level: 0 })
 }
 
 // The settlement that's reached, or that would be if its item could be divided.
@@ -81,9 +81,4 @@ pub fn ideal_settlement(resolution: Resolution) -> Settlement {
     :matched(settlement) | :unmatched(settlement) => settlement
     :indivisible(choice) => choice.ideal
   }
-}
-
-// How far the first party is ahead of its entitlement. It's negative if the second is ahead.
-fn lead(corner: Corner, entitlements: Entitlements) -> i128 {
-  i128(corner.first_points) * entitlements.second - i128(corner.second_points) * entitlements.first
 }

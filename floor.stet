@@ -1,12 +1,13 @@
 // The floor is the least that the larger entitlement may get: its share of a hundred points, minus
 // the other's.
-import ./curve { Corner, Curve, moves_one_item }
+import ./curve { Curve }
 import ./dispute { Entitlements, total_points }
 import ./fraction
-import ./proofs/crossing { cuts_are_consecutive, is_stretch }
-import ./proofs/flooring { floor_is_by_value, is_all_on_one_side, stops_on_floor }
+import ./proofs/flooring { floor_is_by_value, past_floor }
+import ./proofs/walking { is_stretch, stops_on }
 import ./rules { keeps_floor, reports_its_points, score_of }
-import ./settlement { Settlement, at_corner, past_corner }
+import ./settlement { Settlement }
+import ./walk { Stop, Target, walk }
 import ./wide
 
 pub fn is_kept(settlement: Settlement, entitlements: Entitlements) -> Bool {
@@ -21,36 +22,20 @@ pub fn is_kept(settlement: Settlement, entitlements: Entitlements) -> Bool {
   not wide.is_less(points, i128(first) + second, fraction.whole(total_points), difference)
 }
 
-// Returns the point on a stretch of trades where the larger entitlement gets exactly the floor, or
-// none if the whole stretch is above it or below it.
-pub fn crossing(curve: Curve, entitlements: Entitlements) -> Settlement? {
+// Where the larger entitlement gets exactly the floor on a stretch of trades. If the whole stretch
+// is above the floor or below it, this is the end that's nearer.
+pub fn crossing(curve: Curve, entitlements: Entitlements) -> Stop {
   proved require is_stretch(curve)
-  claim if result is some(settlement) { stops_on_floor(settlement, curve, entitlements) }
-  claim if result is none { is_all_on_one_side(curve, entitlements) }
+  claim stops_on(result.settlement, curve, past_floor(score_of(result.settlement), entitlements))
+  claim result.is_on_target == (past_floor(score_of(result.settlement), entitlements) == 0)
 
-  Curve { ranking, corners } = curve
-  proof cuts_are_consecutive(corners, corners.size - 1)
-  reached = try corners.find_where(corner => overshoot(corner, entitlements) >= 0)
-  after = corners[reached]
-  proof cuts_are_consecutive(corners, reached)
-  excess = overshoot(after, entitlements)
-  if excess == 0 { return at_corner(ranking, after) }
-  if reached == 0 { return none }
-
-  before = corners[reached - 1]
-  shortfall = -overshoot(before, entitlements)
-  portion = fraction.reduced(shortfall, shortfall + excess)
-  proof moves_one_item(ranking, before, after)
-  past_corner(ranking, before, portion)
-}
-
-// How many points the corner is past the floor, going toward the first party's best, times the sum
-// of the entitlements.
-fn overshoot(corner: Corner, entitlements: Entitlements) -> i128 {
   (first, second) = (i128(entitlements.first), i128(entitlements.second))
-  if first >= second {
-    corner.first_points * (first + second) - total_points * (first - second)
+  level = total_points * (first - second)
+  target = if first >= second {
+    Target { first_weight: first + second, second_weight: 0, level }
   } else {
-    total_points * (second - first) - corner.second_points * (first + second)
+    Target { first_weight: 0, second_weight: first + second, level }
   }
+
+  walk(curve, target)
 }

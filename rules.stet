@@ -349,6 +349,10 @@ pub spec fn score_of(settlement: Settlement) -> Score {
   }
 }
 
+pub spec fn score_at(corner: Corner) -> Score {
+  Score { first: corner.first_points, second: corner.second_points, unit: 1 }
+}
+
 // The lower of the two standings, times both entitlements and the score's unit.
 pub spec fn lower_of(score: Score, due: Entitlements) -> Int {
   min(score.first * due.second, score.second * due.first)

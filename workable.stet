@@ -4,7 +4,7 @@
 // procedure finds its fairest point. If that's below the floor, the point on the floor is next
 // best. So this tries each allotment that's worth trying.
 import ./allotment { Allotment, efficient_allotments }
-import ./balance { balance, ideal_settlement }
+import ./balance { balanced_point }
 import ./curve { Curve, corner_at }
 import ./dispute { Entitlements, Item, Party }
 import ./floor
@@ -115,24 +115,17 @@ fn completed(allotment: Allotment, ranking: [Item], entitlements: Entitlements) 
   order = allotment.first + ranking + allotment.second
   corners = List.filled_by(ranking.size + 1, at => corner_at(order, allotment.first.size + at))
   curve = Curve { ranking: order, corners }
-  balanced = ideal_settlement(balance(curve, entitlements, proof_only(curve.ranking)))
+  balanced = balanced_point(curve, entitlements).settlement
   proof stopping_balances(balanced, allotment, ranking, entitlements)
   if floor.is_kept(balanced, entitlements) { return balanced }
 
   // The smaller entitlement is behind from here on, so it gives up no more than the floor needs.
   crossing = floor.crossing(curve, entitlements)
-  proof if crossing is some(found) {
-    crossing_completes(found, balanced, allotment, ranking, entitlements)
-  } else {
-    floor_is_out_of_reach(
-      curve.corners[0],
-      curve.corners[ranking.size],
-      balanced,
-      allotment,
-      ranking,
-      entitlements,
-    )
+  if not crossing.is_on_target {
+    proof floor_is_out_of_reach(crossing.settlement, balanced, allotment, ranking, entitlements)
+    return none
   }
 
-  crossing
+  proof crossing_completes(crossing.settlement, balanced, allotment, ranking, entitlements)
+  crossing.settlement
 }

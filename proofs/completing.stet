@@ -7,20 +7,18 @@
 // hurting the other. That lowers the lower standing, unless whoever is behind has no more to gain.
 // flooring.stet has the case where that settlement is below the floor.
 import ../allotment { Allotment }
-import ../curve { Corner }
 import ../dispute { Entitlements, Item }
 import ../ranking { is_ranked }
 import ../rules {
   Division, Score, adds_up, favors_first, favors_second, first_gets, first_receives, first_total,
-  follows, hands_out, has_as_fair, has_right_points, is_in_ratio_order, is_no_less_fair,
-  is_workable, keeps_floor, misses_nothing, score_from, score_of, second_gets, second_receives,
-  second_total, unit_of,
+  follows, hands_out, has_as_fair, is_in_ratio_order, is_no_less_fair, is_workable, keeps_floor,
+  misses_nothing, score_from, score_of, second_gets, second_receives, second_total, unit_of,
 }
 import ../settlement { Settlement }
 import ../workable { may_be_split, stays_whole }
 import ./allotting { all_allot, allots, can_give, cover, offers_as_much }
 import ./efficiency { cut_is_highest, highest }
-import ./flooring { floor_is_fairest, improves, one_side_is_below, past_floor, score_at }
+import ./flooring { floor_is_fairest, improves, one_side_is_below, past_floor }
 import ./scores { fairness_is_transitive, lower_scales }
 
 // These two are used in a `proved require`, so they mustn't call ordinary code. See AGENTS.md.
@@ -401,42 +399,33 @@ proof fn allotted_is_received(settlement: Settlement, allotment: Allotment, rank
   }
 }
 
-proof fn ends_are_corners(start: Corner, end: Corner, allotment: Allotment, ranking: [Item]) {
-  spec order = arranged(allotment, ranking)
-
-  require has_right_points(start, order), start.cut == allotment.first.size
-  require has_right_points(end, order), end.cut == allotment.first.size + ranking.size
-
-  claim score_at(start) == best_for_second(allotment, ranking)
-  claim score_at(end) == best_for_first(allotment, ranking)
-}
-
 // The stretch is all on one side of the floor, and `balanced` shows that it's the wrong one.
 pub proof fn floor_is_out_of_reach(
-  start: Corner,
-  end: Corner,
+  nearest: Settlement,
   balanced: Settlement,
   allotment: Allotment,
   ranking: [Item],
   due: Entitlements,
 ) {
-  spec order = arranged(allotment, ranking)
+  spec cut = nearest.first.size - allotment.first.size
+  spec past = past_floor(score_of(nearest), due)
 
   require every item in ranking { may_be_split(item) }
-  require has_right_points(start, order), start.cut == allotment.first.size
-  require has_right_points(end, order), end.cut == allotment.first.size + ranking.size
-  require past_floor(score_at(start), due) > 0 or past_floor(score_at(end), due) < 0
+  require extends(nearest, allotment, ranking), nearest.split is none
+  require (past > 0 and cut == 0) or (past < 0 and cut == ranking.size)
   require extends(balanced, allotment, ranking), not keeps_floor(score_of(balanced), due)
 
   claim completes(none, allotment, ranking, due)
 
-  ends_are_corners(start, end, allotment, ranking)
+  (start, end) = (best_for_second(allotment, ranking), best_for_first(allotment, ranking))
+  following_is_cutting(nearest, allotment, ranking, cut)
+  prove score_of(nearest) == if past > 0 { start } else { end }
   allotted_is_received(balanced, allotment, ranking)
   prove every other: Score {
     if is_within(other, allotment, ranking) { not keeps_floor(other, due) }
   } by {
     nothing_passes_the_ends(other, allotment, ranking)
-    one_side_is_below(score_at(start), score_at(end), score_of(balanced), other, due)
+    one_side_is_below(start, end, score_of(balanced), other, due)
   }
 }
 

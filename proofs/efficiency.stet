@@ -4,13 +4,15 @@
 // whoever it weighs more for, and a division with the highest total can't be improved on, or there
 // would be a higher one. For weights that make some item a toss-up, both corners beside that item
 // have the highest total, and so does every split of it.
-import ../curve { Corner, Curve, moves_one_item }
+import ../curve { Corner, Curve }
 import ../dispute { Item }
 import ../ranking { is_ranked }
 import ../rules {
-  Division, adds_up, first_gets, first_total, has_nothing_beyond, has_right_points, improves_on,
-  is_efficient, is_frontier, is_improvement, is_trade, second_gets, second_total, spans,
+  Division, adds_up, first_gets, first_receives, first_total, follows, hands_out,
+  has_nothing_beyond, has_right_points, improves_on, is_efficient, is_frontier, is_improvement,
+  is_trade, second_gets, second_receives, second_total, spans, unit_of,
 }
+import ../settlement { Settlement }
 
 // The highest total, with weights p for the first party and q for the second.
 pub spec fn highest(items: [Item], p: Int, q: Int) -> Int {
@@ -95,6 +97,26 @@ pub proof fn cut_is_highest(items: [Item], ranking: [Item], cut: Int, p: Int, q:
     and every item in back { p * item.first <= q * item.second }
   sum_scaled(front, p, item => item.first, item => max(p * item.first, q * item.second))
   sum_scaled(back, q, item => item.second, item => max(p * item.first, q * item.second))
+}
+
+pub spec fn is_highest(items: [Item], like: Item, first: Int, second: Int, unit: Int) -> Bool {
+  like.second * first + like.first * second == highest(items, like.second, like.first) * unit
+}
+
+pub proof fn split_is_highest(settlement: Settlement, like: Item, ranking: [Item]) {
+  require is_ranked(ranking), follows(settlement, ranking), hands_out(settlement, ranking)
+  require settlement.split is some(split) and split.item == like, like.second > 0
+  claim is_highest(
+    ranking,
+    like,
+    first_receives(settlement),
+    second_receives(settlement),
+    unit_of(settlement),
+  )
+
+  cut = settlement.first.size
+  prove ranking[..cut] == settlement.first and ranking[cut..] == [like] + settlement.second
+  cut_is_highest(ranking, ranking, cut, like.second, like.first)
 }
 
 proof fn trade_is_on_frontier(items: [Item], ranking: [Item], from: Corner, to: Corner) {

@@ -1,10 +1,9 @@
 // Why a settlement that's exactly on the floor is the fairest, where the balanced one is below it.
-import ../curve { Corner, Curve }
 import ../dispute { Entitlements, Item }
 import ../fraction { Fraction }
 import ../rules {
-  Division, Score, adds_up, follows, hands_out, has_value, is_improvement, is_no_less_fair,
-  keeps_floor, lower_of, misses_nothing, reports_its_points, score_from, score_of,
+  Division, Score, adds_up, has_value, is_improvement, is_no_less_fair, keeps_floor, lower_of,
+  misses_nothing, reports_its_points, score_of,
 }
 import ../settlement { Settlement }
 import ./divisions { repeated, sharing_everything }
@@ -18,28 +17,6 @@ pub spec fn past_floor(score: Score, due: Entitlements) -> Int {
   } else {
     100 * (due.second - due.first) * score.unit - score.second * total
   }
-}
-
-pub spec fn score_at(corner: Corner) -> Score {
-  Score { first: corner.first_points, second: corner.second_points, unit: 1 }
-}
-
-pub spec fn stops_on_floor(settlement: Settlement, curve: Curve, due: Entitlements) -> Bool {
-  if curve.corners.size == 0 { return false }
-  (start, end) = (curve.corners[0].cut, curve.corners[curve.corners.size - 1].cut)
-  hands_out(settlement, curve.ranking)
-    and reports_its_points(settlement)
-    and follows(settlement, curve.ranking)
-    and start <= settlement.first.size <= end
-    and (settlement.split is none or settlement.first.size < end)
-    and past_floor(score_of(settlement), due) == 0
-}
-
-pub spec fn is_all_on_one_side(curve: Curve, due: Entitlements) -> Bool {
-  corners = curve.corners
-  corners.size > 0
-    and (past_floor(score_at(corners[0]), due) > 0
-      or past_floor(score_at(corners[corners.size - 1]), due) < 0)
 }
 
 pub proof fn floor_is_by_value(settlement: Settlement, due: Entitlements) {

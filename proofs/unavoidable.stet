@@ -6,14 +6,13 @@ import ../dispute { Item, Points }
 import ../fraction { Fraction }
 import ../ranking { is_ranked }
 import ../rules {
-  Division, first_gets, first_receives, first_total, follows, hands_out, has_same_ratio, has_value,
-  is_as_good, is_out_of_reach, points_ahead, reports_its_points, second_gets, second_receives,
-  second_total, unit_of,
+  Division, first_gets, first_receives, follows, hands_out, has_same_ratio, has_value, is_as_good,
+  is_out_of_reach, points_ahead, reports_its_points, second_gets, second_receives, unit_of,
 }
 import ../settlement { Settlement }
 import ./bounds { is_within_total }
 import ./divisions { division_of, relisted }
-import ./efficiency { cut_is_highest, highest, mix_is_at_most_larger, none_is_higher }
+import ./efficiency { highest, is_highest, mix_is_at_most_larger, none_is_higher, split_is_highest }
 import ./subsets { can_make, first_is_optional }
 
 pub spec fn whole_amount(item: Item, like: Item) -> Points {
@@ -49,26 +48,12 @@ pub proof fn ideal_is_out_of_reach(ideal: Settlement, like: Item, ranking: [Item
   require has_no_subset(ranking, like, ideal.first_points)
   claim is_out_of_reach(ideal, items)
 
-  ideal_is_highest(ideal, like, ranking)
+  split_is_highest(ideal, like, ranking)
   prove every other: Division {
     if other.spares(items) { not is_as_good(other, ideal, items) }
   } by {
     none_is_as_good(ranking, relisted(other, items, ranking), ideal, like)
   }
-}
-
-spec fn is_highest(items: [Item], like: Item, first: Int, second: Int, unit: Int) -> Bool {
-  like.second * first + like.first * second == highest(items, like.second, like.first) * unit
-}
-
-proof fn ideal_is_highest(ideal: Settlement, like: Item, ranking: [Item]) {
-  require is_ranked(ranking), follows(ideal, ranking), hands_out(ideal, ranking)
-  require ideal.split is some(split) and split.item == like, like.second > 0
-  claim is_highest(ranking, like, first_receives(ideal), second_receives(ideal), unit_of(ideal))
-
-  cut = ideal.first.size
-  prove ranking[..cut] == ideal.first and ranking[cut..] == [like] + ideal.second
-  cut_is_highest(ranking, ranking, cut, like.second, like.first)
 }
 
 proof fn none_is_as_good(items: [Item], other: Division, ideal: Settlement, like: Item) {

@@ -14,6 +14,7 @@ import ./flooring { improving_keeps_floor }
 import ./scores { are_rivals, fairer_is_no_lower, fairness_is_transitive, lower_scales }
 import ./shares { resolution_is_fair }
 import ./uniqueness { same_value_is_equal }
+import ./walking { lead_of }
 
 pub proof fn beating_is_strict(a: Score, b: Score, due: Entitlements) {
   require a.unit > 0, b.unit > 0, keeps_floor(a, due)
@@ -41,10 +42,6 @@ proof fn rival_is_fairest(rivals: [Settlement], at: Int, items: [Item], due: Ent
       fairness_is_transitive(score_of(rivals[found]), score, own, due)
     }
   }
-}
-
-spec fn lead_of(score: Score, due: Entitlements) -> Int {
-  score.first * due.second - score.second * due.first
 }
 
 // Rivals have the same lower standing, so if one party were behind in both, the other would decide.
