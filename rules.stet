@@ -117,38 +117,42 @@ pub spec fn second_gets(items: [Item], division: Division) -> Int {
   second_gets(items[1..], division.rest()) + items[0].second * (division.parts - division.shares[0])
 }
 
-// Compared with `first / unit` and `second / unit` points, no division helps one party without
-// hurting the other.
-pub spec fn is_efficient(items: [Item], first: Int, second: Int, unit: Int) -> Bool {
-  opaque
-  every other: Division {
-    if other.divides(items) { not improves_on(other, items, first, second, unit) }
+// A pair of points, in units of 1 / unit.
+pub spec data Score { first: Int, second: Int, unit: Int }
+
+pub spec fn score_from(items: [Item], division: Division) -> Score {
+  Score {
+    first: first_gets(items, division),
+    second: second_gets(items, division),
+    unit: division.parts,
   }
 }
 
-pub spec fn improves_on(
-  other: Division,
-  items: [Item],
-  first: Int,
-  second: Int,
-  unit: Int,
-) -> Bool {
-  is_improvement(
-    first_gets(items, other) * unit - first * other.parts,
-    second_gets(items, other) * unit - second * other.parts,
-  )
+pub spec fn score_at(corner: Corner) -> Score {
+  Score { first: corner.first_points, second: corner.second_points, unit: 1 }
 }
 
-pub spec fn is_improvement(first_gain: Int, second_gain: Int) -> Bool {
-  (first_gain > 0 and second_gain >= 0) or (first_gain >= 0 and second_gain > 0)
+// Neither party has less with `a` than with `b`.
+pub spec fn is_as_good(a: Score, b: Score) -> Bool {
+  a.first * b.unit >= b.first * a.unit and a.second * b.unit >= b.second * a.unit
+}
+
+// `a` helps one party without hurting the other.
+pub spec fn improves(a: Score, b: Score) -> Bool { is_as_good(a, b) and not is_as_good(b, a) }
+
+// No division improves on these points.
+pub spec fn is_efficient(items: [Item], score: Score) -> Bool {
+  opaque
+  every other: Division {
+    if other.divides(items) { not improves(score_from(items, other), score) }
+  }
 }
 
 // Each corner is efficient, and no division is beyond the line between two that are neighbors.
 pub spec fn is_frontier(curve: Curve, items: [Item]) -> Bool {
   corners = curve.corners
-  (every corner in corners {
-    is_efficient(items, corner.first_points, corner.second_points, 1)
-  }) and every at in 1..corners.size { has_nothing_beyond(items, corners[at - 1], corners[at]) }
+  (every corner in corners { is_efficient(items, score_at(corner)) })
+    and every at in 1..corners.size { has_nothing_beyond(items, corners[at - 1], corners[at]) }
 }
 
 pub spec fn has_nothing_beyond(items: [Item], from: Corner, to: Corner) -> Bool {
@@ -179,6 +183,14 @@ pub spec fn second_receives(settlement: Settlement) -> Int {
     + split.item.second * split.second.numerator
 }
 
+pub spec fn score_of(settlement: Settlement) -> Score {
+  Score {
+    first: first_receives(settlement),
+    second: second_receives(settlement),
+    unit: unit_of(settlement),
+  }
+}
+
 // Every item appears exactly once, and the portions of a split one add up to exactly one.
 pub spec fn hands_out(settlement: Settlement, items: [Item]) -> Bool {
   split = settlement.split else return is_permutation(settlement.first + settlement.second, items)
@@ -202,12 +214,7 @@ pub spec fn reports_its_points(settlement: Settlement) -> Bool {
 pub spec fn is_sound(settlement: Settlement, items: [Item]) -> Bool {
   hands_out(settlement, items)
     and reports_its_points(settlement)
-    and is_efficient(
-      items,
-      first_receives(settlement),
-      second_receives(settlement),
-      unit_of(settlement),
-    )
+    and is_efficient(items, score_of(settlement))
 }
 
 // The points are in the ratio of the entitlements.
@@ -270,13 +277,8 @@ pub spec fn are_neighbors(choice: Alternatives) -> Bool {
 pub spec fn is_out_of_reach(ideal: Settlement, items: [Item]) -> Bool {
   opaque
   every other: Division {
-    if other.spares(items) { not is_as_good(other, ideal, items) }
+    if other.spares(items) { not is_as_good(score_from(items, other), score_of(ideal)) }
   }
-}
-
-pub spec fn is_as_good(other: Division, settlement: Settlement, items: [Item]) -> Bool {
-  first_gets(items, other) * unit_of(settlement) >= first_receives(settlement) * other.parts
-    and second_gets(items, other) * unit_of(settlement) >= second_receives(settlement) * other.parts
 }
 
 // The settlement that's reached, or that would be if its item could be divided.
@@ -338,21 +340,6 @@ pub spec fn is_shortfall(gap: WideFraction, actual: Fraction, target: Fraction) 
     == max(missing, 0) * gap.denominator.value()
 }
 
-// A pair of points, in units of 1 / unit.
-pub spec data Score { first: Int, second: Int, unit: Int }
-
-pub spec fn score_of(settlement: Settlement) -> Score {
-  Score {
-    first: first_receives(settlement),
-    second: second_receives(settlement),
-    unit: unit_of(settlement),
-  }
-}
-
-pub spec fn score_at(corner: Corner) -> Score {
-  Score { first: corner.first_points, second: corner.second_points, unit: 1 }
-}
-
 // The lower of the two standings, times both entitlements and the score's unit.
 pub spec fn lower_of(score: Score, due: Entitlements) -> Int {
   min(score.first * due.second, score.second * due.first)
@@ -365,8 +352,7 @@ pub spec fn raises_lower(a: Score, b: Score, due: Entitlements) -> Bool {
 // Whoever is behind does better with `a` than with `b`, or else neither party does worse.
 pub spec fn is_no_less_fair(a: Score, b: Score, due: Entitlements) -> Bool {
   opaque
-  raises_lower(a, b, due)
-    or (a.first * b.unit >= b.first * a.unit and a.second * b.unit >= b.second * a.unit)
+  raises_lower(a, b, due) or is_as_good(a, b)
 }
 
 pub spec fn is_behind(party: Party?, settlement: Settlement, due: Entitlements) -> Bool {
@@ -383,14 +369,6 @@ pub spec fn is_workable(settlement: Settlement, items: [Item]) -> Bool {
 
 pub spec fn has_as_fair(settlements: [Settlement], other: Score, due: Entitlements) -> Bool {
   any settlement in settlements { is_no_less_fair(score_of(settlement), other, due) }
-}
-
-pub spec fn score_from(items: [Item], division: Division) -> Score {
-  Score {
-    first: first_gets(items, division),
-    second: second_gets(items, division),
-    unit: division.parts,
-  }
 }
 
 // The larger entitlement gets at least the floor, which is its share of a hundred points minus the
@@ -429,8 +407,7 @@ pub spec fn is_fairest(settlement: Settlement, items: [Item], due: Entitlements)
 // `a` keeps the floor and raises the lower standing, or it helps one party without hurting the
 // other.
 pub spec fn beats(a: Score, b: Score, due: Entitlements) -> Bool {
-  (keeps_floor(a, due) and raises_lower(a, b, due))
-    or is_improvement(a.first * b.unit - b.first * a.unit, a.second * b.unit - b.second * a.unit)
+  (keeps_floor(a, due) and raises_lower(a, b, due)) or improves(a, b)
 }
 
 // There's one settlement, or two with the larger entitlement ahead in the first and behind in the

@@ -11,14 +11,15 @@ import ../dispute { Entitlements, Item }
 import ../ranking { is_ranked }
 import ../rules {
   Division, Score, adds_up, favors_first, favors_second, first_gets, first_receives, first_total,
-  follows, hands_out, has_as_fair, is_in_ratio_order, is_no_less_fair, is_workable, keeps_floor,
-  misses_nothing, score_from, score_of, second_gets, second_receives, second_total, unit_of,
+  follows, hands_out, has_as_fair, improves, is_in_ratio_order, is_no_less_fair, is_workable,
+  keeps_floor, misses_nothing, score_from, score_of, second_gets, second_receives, second_total,
+  unit_of,
 }
 import ../settlement { Settlement }
 import ../workable { may_be_split, stays_whole }
 import ./allotting { all_allot, allots, can_give, cover, offers_as_much }
-import ./efficiency { cut_is_highest, highest }
-import ./flooring { floor_is_fairest, improves, one_side_is_below, past_floor }
+import ./efficiency { cut_is_highest, highest, highest_is_unimproved, is_under }
+import ./flooring { floor_is_fairest, one_side_is_below, past_floor }
 import ./scores { fairness_is_transitive, lower_scales }
 
 // These two are used in a `proved require`, so they mustn't call ordinary code. See AGENTS.md.
@@ -126,10 +127,6 @@ proof fn workable_is_bounded(items: [Item], other: Division, p: Int, q: Int) {
 // The highest weighted total of the divisions that keep to the allotment.
 spec fn highest_from(allotment: Allotment, ranking: [Item], p: Int, q: Int) -> Int {
   p * first_total(allotment.first) + q * second_total(allotment.second) + highest(ranking, p, q)
-}
-
-spec fn is_under(score: Score, p: Int, q: Int, top: Int) -> Bool {
-  p * score.first + q * score.second <= top * score.unit
 }
 
 spec fn is_within(score: Score, allotment: Allotment, ranking: [Item]) -> Bool {
@@ -280,14 +277,6 @@ proof fn cut_is_efficient(
     cut_is_highest(ranking, ranking, cut, p, q)
     highest_is_unimproved(best, other, p, q, highest_from(allotment, ranking, p, q))
   }
-}
-
-proof fn highest_is_unimproved(best: Score, other: Score, p: Int, q: Int, top: Int) {
-  require best.unit > 0, other.unit > 0, p > 0, q > 0
-  require p * best.first + q * best.second == top * best.unit, is_under(other, p, q, top)
-  claim not improves(other, best)
-
-  mul_monotonic(p * other.first + q * other.second, top * other.unit, best.unit)
 }
 
 // The points at each end of the allotment's stretch of trades.

@@ -8,9 +8,9 @@ import ../curve { Corner, Curve }
 import ../dispute { Item }
 import ../ranking { is_ranked }
 import ../rules {
-  Division, adds_up, first_gets, first_receives, first_total, follows, hands_out,
-  has_nothing_beyond, has_right_points, improves_on, is_efficient, is_frontier, is_improvement,
-  is_trade, second_gets, second_receives, second_total, spans, unit_of,
+  Division, Score, adds_up, first_gets, first_total, follows, hands_out, has_nothing_beyond,
+  has_right_points, improves, is_efficient, is_frontier, is_trade, score_at, score_from, score_of,
+  second_gets, second_total, spans,
 }
 import ../settlement { Settlement }
 
@@ -19,11 +19,19 @@ pub spec fn highest(items: [Item], p: Int, q: Int) -> Int {
   items.sum(item => max(p * item.first, q * item.second))
 }
 
+// The score's weighted total is at most `top`.
+pub spec fn is_under(score: Score, p: Int, q: Int, top: Int) -> Bool {
+  p * score.first + q * score.second <= top * score.unit
+}
+
+pub spec fn reaches(score: Score, p: Int, q: Int, top: Int) -> Bool {
+  p * score.first + q * score.second == top * score.unit
+}
+
 pub proof fn none_is_higher(items: [Item], other: Division, p: Int, q: Int) {
   require other.divides(items)
   decreases items.size
-  claim p * first_gets(items, other) + q * second_gets(items, other)
-    <= highest(items, p, q) * other.parts
+  claim is_under(score_from(items, other), p, q, highest(items, p, q))
 
   if items.size > 0 {
     none_is_higher(items[1..], other.rest(), p, q)
@@ -37,50 +45,22 @@ pub proof fn mix_is_at_most_larger(a: Int, b: Int, share: Int, parts: Int) {
   claim a * share + b * (parts - share) <= max(a, b) * parts
 }
 
-proof fn gains_raise_total(
-  a: Int,
-  b: Int,
-  parts: Int,
-  first: Int,
-  second: Int,
-  unit: Int,
-  p: Int,
-  q: Int,
-  top: Int,
-) {
-  require p > 0, q > 0, unit > 0
-  require p * a + q * b <= top * parts, p * first + q * second == top * unit
-  claim not is_improvement(a * unit - first * parts, b * unit - second * parts)
+pub proof fn highest_is_unimproved(best: Score, other: Score, p: Int, q: Int, top: Int) {
+  require best.unit > 0, p > 0, q > 0, reaches(best, p, q, top), is_under(other, p, q, top)
+  claim not improves(other, best)
 
-  mul_monotonic(p * a + q * b, top * parts, unit)
+  mul_monotonic(p * other.first + q * other.second, top * other.unit, best.unit)
 }
 
-pub proof fn highest_is_efficient(
-  items: [Item],
-  first: Int,
-  second: Int,
-  unit: Int,
-  p: Int,
-  q: Int,
-) {
-  require p > 0, q > 0, unit > 0, p * first + q * second == highest(items, p, q) * unit
-  claim is_efficient(items, first, second, unit)
+pub proof fn highest_is_efficient(items: [Item], score: Score, p: Int, q: Int) {
+  require p > 0, q > 0, score.unit > 0, reaches(score, p, q, highest(items, p, q))
+  claim is_efficient(items, score)
 
   prove every other: Division {
-    if other.divides(items) { not improves_on(other, items, first, second, unit) }
+    if other.divides(items) { not improves(score_from(items, other), score) }
   } by {
     none_is_higher(items, other, p, q)
-    gains_raise_total(
-      first_gets(items, other),
-      second_gets(items, other),
-      other.parts,
-      first,
-      second,
-      unit,
-      p,
-      q,
-      highest(items, p, q),
-    )
+    highest_is_unimproved(score, score_from(items, other), p, q, highest(items, p, q))
   }
 }
 
@@ -99,31 +79,30 @@ pub proof fn cut_is_highest(items: [Item], ranking: [Item], cut: Int, p: Int, q:
   sum_scaled(back, q, item => item.second, item => max(p * item.first, q * item.second))
 }
 
-pub spec fn is_highest(items: [Item], like: Item, first: Int, second: Int, unit: Int) -> Bool {
-  like.second * first + like.first * second == highest(items, like.second, like.first) * unit
+// It has the highest total, for the weights that make `like` a toss-up.
+pub spec fn is_highest(items: [Item], like: Item, score: Score) -> Bool {
+  reaches(score, like.second, like.first, highest(items, like.second, like.first))
 }
 
 pub proof fn split_is_highest(settlement: Settlement, like: Item, ranking: [Item]) {
   require is_ranked(ranking), follows(settlement, ranking), hands_out(settlement, ranking)
   require settlement.split is some(split) and split.item == like, like.second > 0
-  claim is_highest(
-    ranking,
-    like,
-    first_receives(settlement),
-    second_receives(settlement),
-    unit_of(settlement),
-  )
+  claim is_highest(ranking, like, score_of(settlement))
 
   cut = settlement.first.size
   prove ranking[..cut] == settlement.first and ranking[cut..] == [like] + settlement.second
   cut_is_highest(ranking, ranking, cut, like.second, like.first)
+  prove second_total(ranking[cut..]) == like.second + second_total(settlement.second)
+  prove like.second * first_total(settlement.first)
+      + like.first * (like.second + second_total(settlement.second))
+    == highest(ranking, like.second, like.first)
 }
 
 proof fn trade_is_on_frontier(items: [Item], ranking: [Item], from: Corner, to: Corner) {
   require is_permutation(ranking, items), is_ranked(ranking)
   require has_right_points(from, ranking), has_right_points(to, ranking), is_trade(from, to)
-  claim is_efficient(items, from.first_points, from.second_points, 1)
-  claim is_efficient(items, to.first_points, to.second_points, 1)
+  claim is_efficient(items, score_at(from))
+  claim is_efficient(items, score_at(to))
   claim has_nothing_beyond(items, from, to)
 
   p = from.second_points - to.second_points
@@ -131,7 +110,7 @@ proof fn trade_is_on_frontier(items: [Item], ranking: [Item], from: Corner, to: 
   cut_is_highest(items, ranking, from.cut, p, q)
 
   // Moving a toss-up doesn't change the weighted total, so the next corner has the highest too.
-  highest_is_efficient(items, to.first_points, to.second_points, 1, p, q)
+  highest_is_efficient(items, score_at(to), p, q)
   prove every other: Division {
     if other.divides(items) {
       p * first_gets(items, other) + q * second_gets(items, other)
@@ -145,7 +124,7 @@ proof fn trade_is_on_frontier(items: [Item], ranking: [Item], from: Corner, to: 
 // This is the curve's only corner when nothing is contested.
 proof fn full_marks_are_efficient(items: [Item]) {
   require adds_up(items)
-  claim is_efficient(items, 100, 100, 1)
+  claim is_efficient(items, Score { first: 100, second: 100, unit: 1 })
 
   prove every other: Division {
     if other.divides(items) {
@@ -165,7 +144,7 @@ pub proof fn curve_is_frontier(curve: Curve, items: [Item]) {
   corners = curve.corners
   prove every at in 1..corners.size {
     has_nothing_beyond(items, corners[at - 1], corners[at])
-      and is_efficient(items, corners[at].first_points, corners[at].second_points, 1)
+      and is_efficient(items, score_at(corners[at]))
   } by {
     trade_is_on_frontier(items, curve.ranking, corners[at - 1], corners[at])
   }

@@ -2,7 +2,7 @@
 import ../dispute { Entitlements, Item }
 import ../fraction { Fraction }
 import ../rules {
-  Division, Score, adds_up, has_value, is_improvement, is_no_less_fair, keeps_floor, lower_of,
+  Division, Score, adds_up, has_value, improves, is_no_less_fair, keeps_floor, lower_of,
   misses_nothing, reports_its_points, score_of,
 }
 import ../settlement { Settlement }
@@ -42,11 +42,6 @@ proof fn bound_is_by_value(points: Fraction, received: Int, unit: Int, factor: I
   require unit > 0, has_value(points, received, unit)
   claim (points.numerator * factor >= bound * points.denominator)
     == (received * factor >= bound * unit)
-}
-
-// `a` helps one party without hurting the other.
-pub spec fn improves(a: Score, b: Score) -> Bool {
-  is_improvement(a.first * b.unit - b.first * a.unit, a.second * b.unit - b.second * a.unit)
 }
 
 // Two amounts compare as they do with a bound that's between them.

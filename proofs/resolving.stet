@@ -3,7 +3,7 @@
 import ../curve { Curve, moves_one_item }
 import ../dispute { Entitlements, Item }
 import ../ranking { is_ranked }
-import ../rules { Score, first_receives, is_frontier, is_sound, second_receives, spans, unit_of }
+import ../rules { Score, is_frontier, is_sound, score_at, score_of, spans }
 import ../settlement { Settlement }
 import ./efficiency { highest_is_efficient, split_is_highest }
 import ./walking { cuts_are_consecutive, lead_of, stops_on }
@@ -15,11 +15,7 @@ pub proof fn stop_is_sound(settlement: Settlement, curve: Curve, past: Int, item
   require stops_on(settlement, curve, past)
 
   claim is_sound(settlement, items) and 0 <= at < curve.corners.size
-  claim if settlement.split is none {
-    first_receives(settlement) == curve.corners[at].first_points
-      and second_receives(settlement) == curve.corners[at].second_points
-  }
-
+  claim if settlement.split is none { score_of(settlement) == score_at(curve.corners[at]) }
   claim if settlement.split is some(split) { split.item.first > 0 and split.item.second > 0 }
 
   Curve { ranking, corners } = curve
@@ -31,14 +27,7 @@ pub proof fn stop_is_sound(settlement: Settlement, curve: Curve, past: Int, item
     prove ranking[cut] == split.item
     moves_one_item(ranking, corners[at], corners[at + 1])
     split_is_highest(settlement, split.item, ranking)
-    highest_is_efficient(
-      items,
-      first_receives(settlement),
-      second_receives(settlement),
-      unit_of(settlement),
-      split.item.second,
-      split.item.first,
-    )
+    highest_is_efficient(items, score_of(settlement), split.item.second, split.item.first)
   } else {
     prove ranking[cut..] == settlement.second
   }

@@ -2,8 +2,8 @@
 import ../balance { Resolution }
 import ../dispute { Entitlements, Item }
 import ../rules {
-  Division, adds_up, first_receives, gives_fair_shares, ideal_of, is_efficient, is_improvement,
-  matches, resolves, second_receives, unit_of,
+  Division, Score, adds_up, gives_fair_shares, ideal_of, improves, is_efficient, matches, resolves,
+  score_of,
 }
 import ../settlement { Settlement }
 import ./divisions { repeated, sharing_everything }
@@ -17,32 +17,17 @@ pub proof fn resolution_is_fair(resolution: Resolution, items: [Item], due: Enti
 
 // If either party had less than its share then both would, and sharing every item would beat that.
 proof fn efficient_match_is_fair(settlement: Settlement, items: [Item], due: Entitlements) {
-  require adds_up(items), matches(settlement, due)
-  require is_efficient(
-    items,
-    first_receives(settlement),
-    second_receives(settlement),
-    unit_of(settlement),
-  )
+  require adds_up(items), matches(settlement, due), is_efficient(items, score_of(settlement))
   claim gives_fair_shares(settlement, due)
 
-  (first, second) = (first_receives(settlement), second_receives(settlement))
-  unit = unit_of(settlement)
-  sharing_is_no_better(items, first, second, unit, due.first, due.first + due.second)
+  sharing_is_no_better(items, score_of(settlement), due.first, due.first + due.second)
 }
 
-proof fn sharing_is_no_better(
-  items: [Item],
-  first: Int,
-  second: Int,
-  unit: Int,
-  share: Int,
-  parts: Int,
-) {
-  require adds_up(items), is_efficient(items, first, second, unit), 0 < share < parts
-  claim not is_improvement(
-    100 * share * unit - first * parts,
-    100 * (parts - share) * unit - second * parts,
+proof fn sharing_is_no_better(items: [Item], score: Score, share: Int, parts: Int) {
+  require adds_up(items), is_efficient(items, score), 0 < share < parts
+  claim not improves(
+    Score { first: 100 * share, second: 100 * (parts - share), unit: parts },
+    score,
   )
 
   sharing = Division { shares: repeated(share, items.size), parts }

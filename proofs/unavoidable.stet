@@ -6,13 +6,17 @@ import ../dispute { Item, Points }
 import ../fraction { Fraction }
 import ../ranking { is_ranked }
 import ../rules {
-  Division, first_gets, first_receives, follows, hands_out, has_same_ratio, has_value, is_as_good,
-  is_out_of_reach, points_ahead, reports_its_points, second_gets, second_receives, unit_of,
+  Division, Score, first_gets, first_receives, follows, hands_out, has_same_ratio, has_value,
+  is_as_good, is_out_of_reach, points_ahead, reports_its_points, score_from, score_of,
+  second_receives, unit_of,
 }
 import ../settlement { Settlement }
 import ./bounds { is_within_total }
 import ./divisions { division_of, relisted }
-import ./efficiency { highest, is_highest, mix_is_at_most_larger, none_is_higher, split_is_highest }
+import ./efficiency {
+  highest, highest_is_unimproved, is_highest, is_under, mix_is_at_most_larger, none_is_higher,
+  split_is_highest,
+}
 import ./subsets { can_make, first_is_optional }
 
 pub spec fn whole_amount(item: Item, like: Item) -> Points {
@@ -50,7 +54,7 @@ pub proof fn ideal_is_out_of_reach(ideal: Settlement, like: Item, ranking: [Item
 
   split_is_highest(ideal, like, ranking)
   prove every other: Division {
-    if other.spares(items) { not is_as_good(other, ideal, items) }
+    if other.spares(items) { not is_as_good(score_from(items, other), score_of(ideal)) }
   } by {
     none_is_as_good(ranking, relisted(other, items, ranking), ideal, like)
   }
@@ -59,63 +63,40 @@ pub proof fn ideal_is_out_of_reach(ideal: Settlement, like: Item, ranking: [Item
 proof fn none_is_as_good(items: [Item], other: Division, ideal: Settlement, like: Item) {
   require other.spares(items), like.first > 0, like.second > 0
   require reports_its_points(ideal), is_within_total(ideal.first_points)
-  require is_highest(items, like, first_receives(ideal), second_receives(ideal), unit_of(ideal))
+  require is_highest(items, like, score_of(ideal))
   require has_no_subset(items, like, ideal.first_points)
-  claim not is_as_good(other, ideal, items)
+  claim not is_as_good(score_from(items, other), score_of(ideal))
 
-  if is_as_good(other, ideal, items) {
-    (first, second) = (first_gets(items, other), second_gets(items, other))
+  (best, score, points) = (score_of(ideal), score_from(items, other), ideal.first_points)
+  if is_as_good(score, best) {
     none_is_higher(items, other, like.second, like.first)
-    as_good_is_equal(items, like, ideal, first, second, other.parts)
+    as_good_is_equal(items, like, best, score)
     highest_is_near(items, other, like)
     sum = whole_sum(items, other, like)
     whole_sum_can_be_made(items, other, like)
+    nearness_is_by_value(items, like, sum, score.first, score.unit, best.first, best.unit)
     nearness_is_by_value(
-      items,
-      like,
-      sum,
-      first,
-      other.parts,
-      first_receives(ideal),
-      unit_of(ideal),
-    )
-    points = ideal.first_points
-    nearness_is_by_value(
-      items,
-      like,
-      sum,
-      first_receives(ideal),
-      unit_of(ideal),
-      points.numerator,
-      points.denominator,
+      items, like, sum, best.first, best.unit, points.numerator, points.denominator,
     )
     scaling_keeps_order(points_ahead(items, like) + sum, 100, points.denominator)
   }
 }
 
-proof fn as_good_is_equal(
-  items: [Item],
-  like: Item,
-  ideal: Settlement,
-  first: Int,
-  second: Int,
-  parts: Int,
-) {
-  require like.first > 0, like.second > 0, parts > 0
-  require is_highest(items, like, first_receives(ideal), second_receives(ideal), unit_of(ideal))
-  require like.second * first + like.first * second
-    <= highest(items, like.second, like.first) * parts
-  require first * unit_of(ideal) >= first_receives(ideal) * parts
-  require second * unit_of(ideal) >= second_receives(ideal) * parts
-  claim is_highest(items, like, first, second, parts)
-  claim first * unit_of(ideal) == first_receives(ideal) * parts
+proof fn as_good_is_equal(items: [Item], like: Item, best: Score, other: Score) {
+  spec top = highest(items, like.second, like.first)
 
-  (p, q, unit) = (like.second, like.first, unit_of(ideal))
+  require like.first > 0, like.second > 0, best.unit > 0, is_highest(items, like, best)
+  require is_under(other, like.second, like.first, top), is_as_good(other, best)
 
-  // Neither party has less, and the weighted total is no higher.
-  mul_monotonic(p * first + q * second, highest(items, p, q) * parts, unit)
-  mul_monotonic(second_receives(ideal) * parts, second * unit, q)
-  scaling_keeps_order(first * unit, first_receives(ideal) * parts, p)
+  claim is_highest(items, like, other)
+  claim other.first * best.unit == best.first * other.unit
+
+  highest_is_unimproved(best, other, like.second, like.first, top)
+  scaling_keeps_order(
+    like.second * other.first + like.first * other.second,
+    top * other.unit,
+    best.unit,
+  )
 }
 
 proof fn nearness_is_by_value(
@@ -156,7 +137,7 @@ proof fn whole_sum_can_be_made(items: [Item], division: Division, like: Item) {
 
 proof fn highest_is_near(items: [Item], other: Division, like: Item) {
   require other.spares(items), like.first > 0, like.second > 0
-  require is_highest(items, like, first_gets(items, other), second_gets(items, other), other.parts)
+  require is_highest(items, like, score_from(items, other))
   decreases items.size
   claim is_near(items, like, whole_sum(items, other, like), first_gets(items, other), other.parts)
 
@@ -168,6 +149,7 @@ proof fn highest_is_near(items: [Item], other: Division, like: Item) {
     prove highest(items, like.second, like.first)
       == max(a, b) + highest(items[1..], like.second, like.first)
     prove a * share + b * (parts - share) == max(a, b) * parts
+    prove is_highest(items[1..], like, score_from(items[1..], other.rest()))
     highest_is_near(items[1..], other.rest(), like)
     prove points_ahead(items, like)
       == points_ahead(items[1..], like) + if a > b { item.first } else { 0 }
@@ -175,10 +157,36 @@ proof fn highest_is_near(items: [Item], other: Division, like: Item) {
       == adjustable_points(items[1..], like)
         + if has_same_ratio(item, like) and item.is_divisible { item.first } else { 0 }
 
-    // An item that isn't a toss-up goes whole to the party that it weighs more for.
-    prove (if a > b { share == parts }) and if a < b { share == 0 }
-    mul_monotonic(share, parts, item.first)
+    item_is_near(
+      item,
+      like,
+      share,
+      parts,
+      points_ahead(items, like)
+        - points_ahead(items[1..], like)
+        + whole_sum(items, other, like)
+        - whole_sum(items[1..], other.rest(), like),
+      adjustable_points(items, like) - adjustable_points(items[1..], like),
+    )
   }
+}
+
+// An item that isn't a toss-up goes whole to the party that it weighs more for.
+proof fn item_is_near(item: Item, like: Item, share: Int, parts: Int, least: Int, adjustable: Int) {
+  spec a = like.second * item.first
+  spec b = like.first * item.second
+
+  require 0 <= share <= parts, item.is_divisible or share == 0 or share == parts
+  require like.first > 0, like.second > 0, a * share + b * (parts - share) == max(a, b) * parts
+  require least
+    == (if a > b { item.first } else { 0 }) + if share > 0 { whole_amount(item, like) } else { 0 }
+  require adjustable
+    == if has_same_ratio(item, like) and item.is_divisible { item.first } else { 0 }
+
+  claim least * parts <= item.first * share <= (least + adjustable) * parts
+
+  prove (if a > b { share == parts }) and if a < b { share == 0 }
+  mul_monotonic(share, parts, item.first)
 }
 
 pub proof fn same_points_are_in_reach(ideal: Settlement, other: Settlement, items: [Item]) {
@@ -191,7 +199,7 @@ pub proof fn same_points_are_in_reach(ideal: Settlement, other: Settlement, item
   values_agree(ideal.first_points, first_receives(ideal), unit, first_receives(other), parts)
   values_agree(ideal.second_points, second_receives(ideal), unit, second_receives(other), parts)
   division = division_of(other, items)
-  prove division.spares(items) and is_as_good(division, ideal, items)
+  prove division.spares(items) and is_as_good(score_from(items, division), score_of(ideal))
 }
 
 proof fn values_agree(points: Fraction, a: Int, a_unit: Int, b: Int, b_unit: Int) {

@@ -3,8 +3,8 @@ import ../balance { Resolution }
 import ../dispute { Entitlements, Item }
 import ../fraction { Fraction }
 import ../rules {
-  Division, adds_up, first_receives, has_value, have_same_points, ideal_of, improves_on,
-  is_improvement, is_sound, matches, resolves, second_receives, unit_of,
+  Division, Score, adds_up, first_receives, has_value, have_same_points, ideal_of, improves,
+  is_sound, matches, resolves, score_from, score_of, second_receives, unit_of,
 }
 import ../settlement { Settlement }
 import ./bounds { nobody_receives_more_than_total }
@@ -15,33 +15,24 @@ pub proof fn soundness_ignores_order(settlement: Settlement, from: [Item], to: [
   require is_sound(settlement, from), is_permutation(from, to)
   claim is_sound(settlement, to)
 
-  (first, second) = (first_receives(settlement), second_receives(settlement))
-  unit = unit_of(settlement)
+  score = score_of(settlement)
   prove every other: Division {
-    if other.divides(to) { not improves_on(other, to, first, second, unit) }
+    if other.divides(to) { not improves(score_from(to, other), score) }
   } by {
-    prove not improves_on(relisted(other, to, from), from, first, second, unit)
+    prove not improves(score_from(from, relisted(other, to, from)), score)
   }
 }
 
 proof fn is_no_better(a: Settlement, b: Settlement, items: [Item]) {
   require is_sound(a, items), is_sound(b, items)
-  claim not is_improvement(
-    first_receives(a) * unit_of(b) - first_receives(b) * unit_of(a),
-    second_receives(a) * unit_of(b) - second_receives(b) * unit_of(a),
-  )
+  claim not improves(score_of(a), score_of(b))
 
-  prove not improves_on(
-    division_of(a, items),
-    items,
-    first_receives(b),
-    second_receives(b),
-    unit_of(b),
-  )
+  prove not improves(score_from(items, division_of(a, items)), score_of(b))
 }
 
 // The points are in the ratio of the entitlements, unless whoever is short has all of theirs.
-spec fn is_closest(first: Int, second: Int, unit: Int, due: Entitlements) -> Bool {
+spec fn is_closest(score: Score, due: Entitlements) -> Bool {
+  Score { first, second, unit } = score
   unit > 0
     and first <= 100 * unit
     and second <= 100 * unit
@@ -50,13 +41,7 @@ spec fn is_closest(first: Int, second: Int, unit: Int, due: Entitlements) -> Boo
 }
 
 spec fn is_ideal(settlement: Settlement, items: [Item], due: Entitlements) -> Bool {
-  is_sound(settlement, items)
-    and is_closest(
-      first_receives(settlement),
-      second_receives(settlement),
-      unit_of(settlement),
-      due,
-    )
+  is_sound(settlement, items) and is_closest(score_of(settlement), due)
 }
 
 proof fn resolution_is_ideal(resolution: Resolution, items: [Item], due: Entitlements) {
@@ -67,17 +52,9 @@ proof fn resolution_is_ideal(resolution: Resolution, items: [Item], due: Entitle
 }
 
 // From one such pair of points to another, the first party can't gain while the second loses.
-proof fn closest_are_no_trade(
-  a_first: Int,
-  a_second: Int,
-  a_unit: Int,
-  b_first: Int,
-  b_second: Int,
-  b_unit: Int,
-  due: Entitlements,
-) {
-  require is_closest(a_first, a_second, a_unit, due), is_closest(b_first, b_second, b_unit, due)
-  claim a_first * b_unit <= b_first * a_unit or a_second * b_unit >= b_second * a_unit
+proof fn closest_are_no_trade(a: Score, b: Score, due: Entitlements) {
+  require is_closest(a, due), is_closest(b, due)
+  claim a.first * b.unit <= b.first * a.unit or a.second * b.unit >= b.second * a.unit
 }
 
 proof fn ideal_is_unique(a: Settlement, b: Settlement, items: [Item], due: Entitlements) {
@@ -85,20 +62,19 @@ proof fn ideal_is_unique(a: Settlement, b: Settlement, items: [Item], due: Entit
   claim a.first_points == b.first_points and a.second_points == b.second_points
   claim matches(a, due) == matches(b, due)
 
-  (a_first, a_second, a_unit) = (first_receives(a), second_receives(a), unit_of(a))
-  (b_first, b_second, b_unit) = (first_receives(b), second_receives(b), unit_of(b))
-  prove a_first * b_unit == b_first * a_unit and a_second * b_unit == b_second * a_unit by {
+  (x, y) = (score_of(a), score_of(b))
+  prove x.first * y.unit == y.first * x.unit and x.second * y.unit == y.second * x.unit by {
     is_no_better(a, b, items)
     is_no_better(b, a, items)
-    closest_are_no_trade(a_first, a_second, a_unit, b_first, b_second, b_unit, due)
+    closest_are_no_trade(x, y, due)
 
     // Nor can the second party gain while the first loses.
-    closest_are_no_trade(b_first, b_second, b_unit, a_first, a_second, a_unit, due)
+    closest_are_no_trade(y, x, due)
   }
 
   same_points_match_alike(a, b, due)
-  same_value_is_equal(a.first_points, a_first, a_unit, b.first_points, b_first, b_unit)
-  same_value_is_equal(a.second_points, a_second, a_unit, b.second_points, b_second, b_unit)
+  same_value_is_equal(a.first_points, x.first, x.unit, b.first_points, y.first, y.unit)
+  same_value_is_equal(a.second_points, x.second, x.unit, b.second_points, y.second, y.unit)
 }
 
 proof fn same_points_match_alike(a: Settlement, b: Settlement, due: Entitlements) {

@@ -3,7 +3,7 @@ import ../balance { Resolution }
 import ../dispute { Entitlements, Item }
 import ../rules {
   Division, Score, adds_up, are_the_fairest, beats, favors_first, favors_second, first_gets,
-  has_as_fair, ideal_of, improves_on, is_fairest, is_no_less_fair, is_one_or_a_toss, is_workable,
+  has_as_fair, ideal_of, improves, is_fairest, is_no_less_fair, is_one_or_a_toss, is_workable,
   keeps_floor, misses_nothing, resolves, score_from, score_of, second_gets, show_same_points,
 }
 import ../settlement { Settlement }
@@ -97,7 +97,7 @@ pub proof fn reached_is_the_fairest(resolution: Resolution, items: [Item], due: 
   prove every other: Division {
     if other.spares(items) { has_as_fair([reached], score_from(items, other), due) }
   } by {
-    prove not improves_on(other, items, best.first, best.second, best.unit)
+    prove not improves(score_from(items, other), best)
     nobody_gets_over_a_hundred(items, other)
     no_gain_is_free(best, score_from(items, other), due)
   }
