@@ -1,8 +1,8 @@
 // A settlement that can be signed, and how it treats each party.
 import ./dispute { Entitlement, Entitlements, Party, total_points }
 import ./fraction { Fraction }
-import ./proofs/scores { share_is_by_value }
-import ./rules { first_receives, is_accurate, reports_its_points, second_receives, unit_of }
+import ./proofs/values { bound_is_by_value }
+import ./rules { is_accurate, reports_its_points, score_of }
 import ./settlement { Settlement }
 import ./standing { who_is_behind }
 import ./wide { WideFraction }
@@ -31,20 +31,9 @@ pub fn offer_of(
 
   // The points shown are the points received, so either can be compared with a share.
   proof if reports_its_points(settlement) {
-    share_is_by_value(
-      first,
-      first_receives(settlement),
-      unit_of(settlement),
-      entitlements.first,
-      entitlements.second,
-    )
-    share_is_by_value(
-      second,
-      second_receives(settlement),
-      unit_of(settlement),
-      entitlements.second,
-      entitlements.first,
-    )
+    (score, total) = (score_of(settlement), entitlements.first + entitlements.second)
+    bound_is_by_value(first, score.first, score.unit, total, 100 * entitlements.first)
+    bound_is_by_value(second, score.second, score.unit, total, 100 * entitlements.second)
   }
 
   Offer {

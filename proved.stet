@@ -6,7 +6,8 @@ import ./proofs/divisors { euclid_is_greatest, euclid_scales }
 import ./proofs/flooring { floor_is_by_value }
 import ./proofs/shares { resolution_is_fair }
 import ./proofs/unavoidable { same_points_are_in_reach }
-import ./proofs/uniqueness { resolutions_agree, same_value_is_equal }
+import ./proofs/uniqueness { resolutions_agree }
+import ./proofs/values { same_value_is_equal }
 import ./proofs/winners { the_fairest_are_unique }
 import ./rules {
   adds_up, are_the_fairest, first_receives, gives_fair_shares, have_same_points, ideal_of,

@@ -121,19 +121,27 @@ proof fn trade_is_on_frontier(items: [Item], ranking: [Item], from: Corner, to: 
   }
 }
 
+pub proof fn nobody_gets_over_a_hundred(items: [Item], other: Division) {
+  require adds_up(items), other.divides(items)
+  claim first_gets(items, other) <= 100 * other.parts
+    and second_gets(items, other) <= 100 * other.parts
+
+  none_is_higher(items, other, 1, 0)
+  none_is_higher(items, other, 0, 1)
+}
+
 // This is the curve's only corner when nothing is contested.
 proof fn full_marks_are_efficient(items: [Item]) {
+  spec full_marks = Score { first: 100, second: 100, unit: 1 }
+
   require adds_up(items)
-  claim is_efficient(items, Score { first: 100, second: 100, unit: 1 })
+
+  claim is_efficient(items, full_marks)
 
   prove every other: Division {
-    if other.divides(items) {
-      first_gets(items, other) <= 100 * other.parts
-        and second_gets(items, other) <= 100 * other.parts
-    }
+    if other.divides(items) { not improves(score_from(items, other), full_marks) }
   } by {
-    none_is_higher(items, other, 1, 0)
-    none_is_higher(items, other, 0, 1)
+    nobody_gets_over_a_hundred(items, other)
   }
 }
 

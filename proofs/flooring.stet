@@ -1,13 +1,13 @@
 // Why a settlement that's exactly on the floor is the fairest, where the balanced one is below it.
 import ../dispute { Entitlements, Item }
-import ../fraction { Fraction }
 import ../rules {
-  Division, Score, adds_up, has_value, improves, is_no_less_fair, keeps_floor, lower_of,
-  misses_nothing, reports_its_points, score_of,
+  Division, Score, adds_up, improves, is_no_less_fair, keeps_floor, lower_of, misses_nothing,
+  reports_its_points, score_of,
 }
 import ../settlement { Settlement }
 import ./divisions { repeated, sharing_everything }
 import ./scores { lower_scales }
+import ./values { bound_is_by_value }
 
 // How far the score is past the floor, going toward the first party's best.
 pub spec fn past_floor(score: Score, due: Entitlements) -> Int {
@@ -36,12 +36,6 @@ pub proof fn floor_is_by_value(settlement: Settlement, due: Entitlements) {
   score = score_of(settlement)
   received = if due.first >= due.second { score.first } else { score.second }
   bound_is_by_value(points, received, score.unit, due.first + due.second, 100 * gap)
-}
-
-proof fn bound_is_by_value(points: Fraction, received: Int, unit: Int, factor: Int, bound: Int) {
-  require unit > 0, has_value(points, received, unit)
-  claim (points.numerator * factor >= bound * points.denominator)
-    == (received * factor >= bound * unit)
 }
 
 // Two amounts compare as they do with a bound that's between them.

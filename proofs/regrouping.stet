@@ -8,7 +8,7 @@ import ../dispute { Entitlements, Item }
 import ../fraction { Fraction }
 import ../ranking { is_ranked, ranks_before }
 import ../rules {
-  adds_up, first_receives, first_total, follows, hands_out, has_same_ratio, has_value, is_partway,
+  adds_up, first_receives, first_total, follows, hands_out, has_same_ratio, is_partway,
   keeps_listed_order, points_ahead, reorders_only_to_spare, reports_its_points, resolves,
   splits_indivisible, tied_with, unit_of,
 }
@@ -17,6 +17,7 @@ import ../settling { Outcome }
 import ./stability { ranking_is_transitive }
 import ./unavoidable { adjustable_points, is_near, whole_amount }
 import ./uniqueness { resolutions_agree }
+import ./values { bound_is_by_value }
 
 // It spares the items that tie with `like`, and leaves every other tie as it was.
 pub spec fn is_regrouping(reordered: [Item], items: [Item], like: Item, points: Fraction) -> Bool {
@@ -195,18 +196,12 @@ pub proof fn split_is_partway(ideal: Settlement, like: Item, ranking: [Item], it
 
   prove is_partway(points, first_total(front), like.first) by {
     (received, unit) = (first_receives(ideal), unit_of(ideal))
-    partway_is_by_value(points, received, unit, first_total(front), like.first)
+    bound_is_by_value(points, received, unit, 1, first_total(front))
+    bound_is_by_value(points, received, unit, 1, first_total(front) + like.first)
   }
 
   tied = tied_with(items, like)
   prove tied[..earlier.size] == earlier and tied[earlier.size] == like
-}
-
-proof fn partway_is_by_value(points: Fraction, received: Int, unit: Int, start: Int, length: Int) {
-  require unit > 0,
-    has_value(points, received, unit),
-    start * unit < received < (start + length) * unit
-  claim is_partway(points, start, length)
 }
 
 proof fn ties_split_alike(items: [Item], a: Item, b: Item, points: Fraction) {

@@ -161,9 +161,3 @@ pub proof fn newcomer_takes_over(
     }
   }
 }
-
-pub proof fn share_is_by_value(points: Fraction, received: Int, unit: Int, own: Int, other: Int) {
-  require unit > 0, has_value(points, received, unit)
-  claim (points.numerator * (own + other) >= 100 * own * points.denominator)
-    == (received * (own + other) >= 100 * own * unit)
-}

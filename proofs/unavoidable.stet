@@ -6,9 +6,8 @@ import ../dispute { Item, Points }
 import ../fraction { Fraction }
 import ../ranking { is_ranked }
 import ../rules {
-  Division, Score, first_gets, first_receives, follows, hands_out, has_same_ratio, has_value,
-  is_as_good, is_out_of_reach, points_ahead, reports_its_points, score_from, score_of,
-  second_receives, unit_of,
+  Division, Score, first_gets, follows, hands_out, has_same_ratio, is_as_good, is_out_of_reach,
+  points_ahead, reports_its_points, score_from, score_of,
 }
 import ../settlement { Settlement }
 import ./bounds { is_within_total }
@@ -18,6 +17,7 @@ import ./efficiency {
   split_is_highest,
 }
 import ./subsets { can_make, first_is_optional }
+import ./values { bound_is_by_value }
 
 pub spec fn whole_amount(item: Item, like: Item) -> Points {
   if has_same_ratio(item, like) and not item.is_divisible { item.first } else { 0 }
@@ -74,11 +74,11 @@ proof fn none_is_as_good(items: [Item], other: Division, ideal: Settlement, like
     highest_is_near(items, other, like)
     sum = whole_sum(items, other, like)
     whole_sum_can_be_made(items, other, like)
-    nearness_is_by_value(items, like, sum, score.first, score.unit, best.first, best.unit)
-    nearness_is_by_value(
-      items, like, sum, best.first, best.unit, points.numerator, points.denominator,
-    )
-    scaling_keeps_order(points_ahead(items, like) + sum, 100, points.denominator)
+    least = points_ahead(items, like) + sum
+    bound_is_by_value(points, best.first, best.unit, score.unit, score.first)
+    bound_is_by_value(points, score.first, score.unit, 1, least)
+    bound_is_by_value(points, score.first, score.unit, 1, least + adjustable_points(items, like))
+    scaling_keeps_order(least, 100, points.denominator)
   }
 }
 
@@ -97,22 +97,6 @@ proof fn as_good_is_equal(items: [Item], like: Item, best: Score, other: Score) 
     top * other.unit,
     best.unit,
   )
-}
-
-proof fn nearness_is_by_value(
-  items: [Item],
-  like: Item,
-  sum: Int,
-  a: Int,
-  a_unit: Int,
-  b: Int,
-  b_unit: Int,
-) {
-  require a_unit > 0, b_unit > 0, a * b_unit == b * a_unit, is_near(items, like, sum, a, a_unit)
-  claim is_near(items, like, sum, b, b_unit)
-
-  least = points_ahead(items, like) + sum
-  mul_monotonic(least * a_unit, a, b_unit)
 }
 
 // What the first party gets from the tied items that can't be divided.
@@ -195,14 +179,9 @@ pub proof fn same_points_are_in_reach(ideal: Settlement, other: Settlement, item
   require if other.split is some(split) { split.item.is_divisible }
   claim not is_out_of_reach(ideal, items)
 
-  (unit, parts) = (unit_of(ideal), unit_of(other))
-  values_agree(ideal.first_points, first_receives(ideal), unit, first_receives(other), parts)
-  values_agree(ideal.second_points, second_receives(ideal), unit, second_receives(other), parts)
+  (a, b) = (score_of(ideal), score_of(other))
+  bound_is_by_value(ideal.first_points, a.first, a.unit, b.unit, b.first)
+  bound_is_by_value(ideal.second_points, a.second, a.unit, b.unit, b.second)
   division = division_of(other, items)
   prove division.spares(items) and is_as_good(score_from(items, division), score_of(ideal))
-}
-
-proof fn values_agree(points: Fraction, a: Int, a_unit: Int, b: Int, b_unit: Int) {
-  require has_value(points, a, a_unit), has_value(points, b, b_unit)
-  claim a * b_unit == b * a_unit
 }

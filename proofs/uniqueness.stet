@@ -1,15 +1,14 @@
 // Why the rules leave no choice about the points, whatever order the items are in.
 import ../balance { Resolution }
 import ../dispute { Entitlements, Item }
-import ../fraction { Fraction }
 import ../rules {
-  Division, Score, adds_up, first_receives, has_value, have_same_points, ideal_of, improves,
-  is_sound, matches, resolves, score_from, score_of, second_receives, unit_of,
+  Division, Score, adds_up, first_receives, have_same_points, ideal_of, improves, is_sound, matches,
+  resolves, score_from, score_of, second_receives, unit_of,
 }
 import ../settlement { Settlement }
 import ./bounds { nobody_receives_more_than_total }
 import ./divisions { division_of, relisted }
-import ./divisors { euclid_scales }
+import ./values { same_value_is_equal }
 
 pub proof fn soundness_ignores_order(settlement: Settlement, from: [Item], to: [Item]) {
   require is_sound(settlement, from), is_permutation(from, to)
@@ -99,23 +98,4 @@ pub proof fn resolutions_agree(
   resolution_is_ideal(b, other_order, due)
   soundness_ignores_order(ideal_of(b), other_order, items)
   ideal_is_unique(ideal_of(a), ideal_of(b), items, due)
-}
-
-pub proof fn same_value_is_equal(
-  a: Fraction,
-  a_top: Int,
-  a_bottom: Int,
-  b: Fraction,
-  b_top: Int,
-  b_bottom: Int,
-) {
-  require a_bottom > 0, has_value(a, a_top, a_bottom), b_bottom > 0, has_value(b, b_top, b_bottom)
-  require a_top * b_bottom == b_top * a_bottom
-  claim a == b
-
-  scaling_keeps_order(a.numerator * b_bottom, b_top * a.denominator, a_bottom)
-  prove has_value(a, b_top, b_bottom)
-  scaling_keeps_order(a.numerator * b.denominator, b.numerator * a.denominator, b_bottom)
-  euclid_scales(a.numerator, a.denominator, b.denominator)
-  euclid_scales(b.numerator, b.denominator, a.denominator)
 }

@@ -2,18 +2,18 @@
 import ../balance { Resolution }
 import ../dispute { Entitlements, Item }
 import ../rules {
-  Division, Score, adds_up, are_the_fairest, beats, favors_first, favors_second, first_gets,
-  has_as_fair, ideal_of, improves, is_fairest, is_no_less_fair, is_one_or_a_toss, is_workable,
-  keeps_floor, misses_nothing, resolves, score_from, score_of, second_gets, show_same_points,
+  Division, Score, adds_up, are_the_fairest, beats, favors_first, favors_second, has_as_fair,
+  ideal_of, improves, is_fairest, is_no_less_fair, is_one_or_a_toss, is_workable, keeps_floor,
+  misses_nothing, resolves, score_from, score_of, show_same_points,
 }
 import ../settlement { Settlement }
 import ./completing { no_gain_is_free, winners_miss_nothing }
 import ./divisions { division_of }
-import ./efficiency { none_is_higher }
+import ./efficiency { nobody_gets_over_a_hundred }
 import ./flooring { improving_keeps_floor }
 import ./scores { are_rivals, fairer_is_no_lower, fairness_is_transitive, lower_scales }
 import ./shares { resolution_is_fair }
-import ./uniqueness { same_value_is_equal }
+import ./values { same_value_is_equal }
 import ./walking { lead_of }
 
 pub proof fn beating_is_strict(a: Score, b: Score, due: Entitlements) {
@@ -104,15 +104,6 @@ pub proof fn reached_is_the_fairest(resolution: Resolution, items: [Item], due: 
 
   resolution_is_fair(resolution, items, due)
   rivals_are_the_fairest([reached], items, due)
-}
-
-proof fn nobody_gets_over_a_hundred(items: [Item], other: Division) {
-  require adds_up(items), other.divides(items)
-  claim first_gets(items, other) <= 100 * other.parts
-    and second_gets(items, other) <= 100 * other.parts
-
-  none_is_higher(items, other, 1, 0)
-  none_is_higher(items, other, 0, 1)
 }
 
 pub proof fn same_scores_are_the_fairest(
