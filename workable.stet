@@ -8,12 +8,12 @@ import ./balance { balanced_point }
 import ./curve { Curve, corner_at }
 import ./dispute { Entitlements, Item, Party }
 import ./floor
+import ./proofs/balancing { stopping_balances }
 import ./proofs/completing {
-  arranged, candidates_miss_nothing, completes, crossing_completes, floor_is_out_of_reach,
-  is_candidate, is_completed, is_ready_to_trade, only_unwanted_are_left_out, stopping_balances,
-  wanted,
+  arranged, candidates_miss_nothing, completes, is_candidate, is_completed, is_ready_to_trade,
+  only_unwanted_are_left_out, wanted,
 }
-import ./proofs/flooring { floor_can_be_kept }
+import ./proofs/flooring { crossing_completes, floor_can_be_kept, floor_is_out_of_reach }
 import ./proofs/scores { are_rivals }
 import ./proofs/winners { at_most_two_rivals, same_scores_are_the_fairest }
 import ./ranking { rank }

@@ -1,11 +1,20 @@
-// Why a settlement that's exactly on the floor is the fairest, where the balanced one is below it.
+// Why a settlement that's exactly on the floor is the fairest, where the balanced one is below it,
+// and why an allotment can be dropped if its stretch of trades doesn't reach the floor.
+import ../allotment { Allotment }
 import ../dispute { Entitlements, Item }
+import ../ranking { is_ranked }
 import ../rules {
   Division, Score, adds_up, improves, is_no_less_fair, keeps_floor, lower_of, misses_nothing,
   reports_its_points, score_of,
 }
 import ../settlement { Settlement }
+import ../workable { may_be_split }
+import ./balancing {
+  allotted_is_received, cut_is_efficient, extends, following_is_cutting, is_balanced,
+}
+import ./completing { completes }
 import ./divisions { repeated, sharing_everything }
+import ./reach { best_for_first, best_for_second, is_within, nothing_passes_the_ends }
 import ./scores { lower_scales }
 import ./values { bound_is_by_value }
 
@@ -50,7 +59,7 @@ pub proof fn improving_keeps_floor(a: Score, b: Score, due: Entitlements) {
   claim if improves(a, b) { keeps_floor(a, due) }
 }
 
-pub proof fn one_side_is_below(
+proof fn one_side_is_below(
   start: Score,
   end: Score,
   below: Score,
@@ -92,7 +101,7 @@ proof fn less_is_transitive(
 // Going above the floor costs the smaller entitlement, whose standing is then below `best`'s. It
 // also takes the lower standing below `balanced`'s, which gives the larger entitlement less than
 // `best` does.
-pub proof fn floor_is_fairest(best: Score, balanced: Score, other: Score, due: Entitlements) {
+proof fn floor_is_fairest(best: Score, balanced: Score, other: Score, due: Entitlements) {
   require best.unit > 0, balanced.unit > 0, other.unit > 0
   require past_floor(best, due) == 0, not keeps_floor(balanced, due), keeps_floor(other, due)
   require not improves(other, best), is_no_less_fair(balanced, other, due)
@@ -127,4 +136,58 @@ pub proof fn floor_can_be_kept(candidates: [Settlement], items: [Item], due: Ent
   share = if due.first >= due.second { 1 } else { 0 }
   everything = Division { shares: repeated(share, items.size), parts: 1 }
   sharing_everything(items, everything, share)
+}
+
+pub proof fn crossing_completes(
+  crossing: Settlement,
+  balanced: Settlement,
+  allotment: Allotment,
+  ranking: [Item],
+  due: Entitlements,
+) {
+  require is_ranked(ranking), every item in ranking { may_be_split(item) }
+  require is_balanced(balanced, allotment, ranking, due), not keeps_floor(score_of(balanced), due)
+  require extends(crossing, allotment, ranking), past_floor(score_of(crossing), due) == 0
+  claim completes(crossing, allotment, ranking, due)
+
+  cut = crossing.first.size - allotment.first.size
+  following_is_cutting(crossing, allotment, ranking, cut)
+  prove every other: Score {
+    if is_within(other, allotment, ranking) and keeps_floor(other, due) {
+      is_no_less_fair(score_of(crossing), other, due)
+    }
+  } by {
+    cut_is_efficient(crossing, allotment, ranking, cut, other)
+    floor_is_fairest(score_of(crossing), score_of(balanced), other, due)
+  }
+}
+
+// The stretch is all on one side of the floor, and `balanced` shows that it's the wrong one.
+pub proof fn floor_is_out_of_reach(
+  nearest: Settlement,
+  balanced: Settlement,
+  allotment: Allotment,
+  ranking: [Item],
+  due: Entitlements,
+) {
+  spec cut = nearest.first.size - allotment.first.size
+  spec past = past_floor(score_of(nearest), due)
+
+  require every item in ranking { may_be_split(item) }
+  require extends(nearest, allotment, ranking), nearest.split is none
+  require (past > 0 and cut == 0) or (past < 0 and cut == ranking.size)
+  require extends(balanced, allotment, ranking), not keeps_floor(score_of(balanced), due)
+
+  claim completes(none, allotment, ranking, due)
+
+  (start, end) = (best_for_second(allotment, ranking), best_for_first(allotment, ranking))
+  following_is_cutting(nearest, allotment, ranking, cut)
+  prove score_of(nearest) == if past > 0 { start } else { end }
+  allotted_is_received(balanced, allotment, ranking)
+  prove every other: Score {
+    if is_within(other, allotment, ranking) { not keeps_floor(other, due) }
+  } by {
+    nothing_passes_the_ends(other, allotment, ranking)
+    one_side_is_below(start, end, score_of(balanced), other, due)
+  }
 }

@@ -35,6 +35,23 @@ pub proof fn fairness_is_transitive(a: Score, b: Score, c: Score, due: Entitleme
   }
 }
 
+// Where one party gains, the other loses, and the one who gains wasn't behind.
+pub proof fn no_gain_is_free(best: Score, other: Score, due: Entitlements) {
+  spec first_gain = other.first * best.unit - best.first * other.unit
+  spec second_gain = other.second * best.unit - best.second * other.unit
+
+  require best.unit > 0, other.unit > 0
+  require first_gain <= 0
+    or (second_gain < 0 and best.first * due.second >= best.second * due.first)
+  require second_gain <= 0
+    or (first_gain < 0 and best.first * due.second <= best.second * due.first)
+
+  claim is_no_less_fair(best, other, due)
+
+  lower_scales(best, due, other.unit)
+  lower_scales(other, due, best.unit)
+}
+
 // Comparing two fractions is the same as comparing any others that have their values.
 pub proof fn order_is_by_value(
   a: Fraction,

@@ -7,11 +7,12 @@ import ../rules {
   misses_nothing, resolves, score_from, score_of, show_same_points,
 }
 import ../settlement { Settlement }
-import ./completing { no_gain_is_free, winners_miss_nothing }
 import ./divisions { division_of }
 import ./efficiency { nobody_gets_over_a_hundred }
 import ./flooring { improving_keeps_floor }
-import ./scores { are_rivals, fairer_is_no_lower, fairness_is_transitive, lower_scales }
+import ./scores {
+  are_rivals, fairer_is_no_lower, fairness_is_transitive, lower_scales, no_gain_is_free,
+}
 import ./shares { resolution_is_fair }
 import ./values { same_value_is_equal }
 import ./walking { lead_of }
@@ -104,6 +105,32 @@ pub proof fn reached_is_the_fairest(resolution: Resolution, items: [Item], due: 
 
   resolution_is_fair(resolution, items, due)
   rivals_are_the_fairest([reached], items, due)
+}
+
+proof fn winners_miss_nothing(
+  winners: [Settlement],
+  candidates: [Settlement],
+  items: [Item],
+  due: Entitlements,
+) {
+  require misses_nothing(candidates, items, due)
+  require every candidate in candidates { has_as_fair(winners, score_of(candidate), due) }
+  claim misses_nothing(winners, items, due)
+
+  prove every other: Division {
+    if other.spares(items) and keeps_floor(score_from(items, other), due) {
+      has_as_fair(winners, score_from(items, other), due)
+    }
+  } by {
+    score = score_from(items, other)
+    if candidates.first_where(candidate => is_no_less_fair(score_of(candidate), score, due))
+        is some(candidate) {
+      if winners.first_where(winner => is_no_less_fair(score_of(winner), score_of(candidate), due))
+          is some(winner) {
+        fairness_is_transitive(score_of(winner), score_of(candidate), score, due)
+      }
+    }
+  }
 }
 
 pub proof fn same_scores_are_the_fairest(
