@@ -1,21 +1,20 @@
-// What the claims on `settle` mean for the two parties. This file is only here for its proofs.
+// The package's promises that go beyond the claims on `settle`, `trade_offs`, `fairest` and
+// `in_units` themselves. rules.stet defines their terms, and their lemmas are in proofs/. Nothing
+// calls this file.
 import ./dispute { Entitlements, Item }
 import ./fraction { Fraction }
-import ./proofs/bounds { nobody_gets_more_than_everything }
 import ./proofs/divisors { euclid_is_greatest, euclid_scales }
-import ./proofs/flooring { floor_is_by_value }
-import ./proofs/shares { resolution_is_fair }
-import ./proofs/unavoidable { same_points_are_in_reach }
+import ./proofs/flooring { floor_protects }
+import ./proofs/shares { even_points_are_equal, resolution_is_even, resolution_is_fair }
+import ./proofs/unavoidable { choice_remains }
 import ./proofs/uniqueness { resolutions_agree }
-import ./proofs/values { same_value_is_equal }
 import ./proofs/winners { the_fairest_are_unique }
 import ./rules {
-  adds_up, are_the_fairest, first_receives, gives_fair_shares, have_same_points, ideal_of,
-  is_out_of_reach, reports_its_points, resolves, second_receives, settlements_of, show_same_points,
-  unit_of,
+  adds_up, gives_fair_shares, have_same_points, ideal_of, is_even, protect_the_major_partner,
+  settlements_of, show_same_points, shows_equal_points, still_asks,
 }
-import ./settlement { Settlement, Split, Units }
-import ./settling { Resolution, fairest, settle, trade_offs }
+import ./settlement { Split, Units }
+import ./settling { fairest, settle, trade_offs }
 import ./wide { WideFraction }
 
 // The claims on `settle` and `trade_offs` only cover calls that pass their `require`s. This shows
@@ -93,37 +92,12 @@ pub proof fn order_never_changes_the_fairest(items: [Item], relisted: [Item], du
   )
 }
 
-// Whatever counts as fairest, the major partner never leaves with nothing. With three times the
-// other's entitlement, it gets at least half of its points.
-spec fn protect_the_major_partner(settlements: [Settlement], due: Entitlements) -> Bool {
-  every settlement in settlements {
-    is_protected(settlement.first_points, due.first, due.second)
-      and is_protected(settlement.second_points, due.second, due.first)
-  }
-}
-
-spec fn is_protected(points: Fraction, own: Int, other: Int) -> Bool {
-  (if own > other { points.numerator > 0 })
-    and if own >= 3 * other { points.numerator >= 50 * points.denominator }
-}
-
+// This is about the harm that the floor is there to prevent, and doesn't mention the floor.
 pub proof fn the_major_partner_is_protected(items: [Item], due: Entitlements) {
   require adds_up(items)
   claim protect_the_major_partner(settlements_of(fairest(items, due)), due)
 
   floor_protects(settlements_of(fairest(items, due)), items, due)
-}
-
-proof fn floor_protects(settlements: [Settlement], items: [Item], due: Entitlements) {
-  require are_the_fairest(settlements, items, due)
-  claim protect_the_major_partner(settlements, due)
-
-  prove every settlement in settlements {
-    is_protected(settlement.first_points, due.first, due.second)
-      and is_protected(settlement.second_points, due.second, due.first)
-  } by {
-    floor_is_by_value(settlement, due)
-  }
 }
 
 // If the parties are asked to choose, they would be however the items were listed.
@@ -138,28 +112,6 @@ pub proof fn no_order_avoids_the_choice(items: [Item], relisted: [Item], due: En
     relisted,
     due,
   )
-}
-
-spec fn still_asks(listed: Resolution, other: Resolution) -> Bool {
-  listed is not :indivisible(_) or other is :indivisible(_)
-}
-
-proof fn choice_remains(
-  listed: Resolution,
-  items: [Item],
-  other: Resolution,
-  relisted: [Item],
-  due: Entitlements,
-) {
-  require adds_up(items), is_permutation(relisted, items)
-  require resolves(listed, items, due), resolves(other, relisted, due)
-  require if listed is :indivisible(choice) { is_out_of_reach(choice.ideal, items) }
-  claim still_asks(listed, other)
-
-  resolutions_agree(listed, items, other, relisted, due)
-  if listed is :indivisible(choice) and other is :matched(settlement) {
-    same_points_are_in_reach(choice.ideal, settlement, items)
-  }
 }
 
 pub proof fn fractions_are_in_lowest_terms(fraction: Fraction, factor: Int) {
@@ -199,33 +151,4 @@ pub proof fn wide_fractions_compare_by_value(a: WideFraction, b: WideFraction) {
   euclid_scales(b.numerator.value(), b.denominator.value(), a.denominator.value())
   a.numerator.equals_by_value(b.numerator)
   a.denominator.equals_by_value(b.denominator)
-}
-
-spec fn is_even(settlement: Settlement) -> Bool {
-  first_receives(settlement) == second_receives(settlement)
-    and first_receives(settlement) >= 50 * unit_of(settlement)
-}
-
-proof fn resolution_is_even(resolution: Resolution, items: [Item], due: Entitlements) {
-  require adds_up(items), resolves(resolution, items, due), due.first == due.second
-  claim resolution is not :unmatched(_) and is_even(ideal_of(resolution))
-
-  settlement = ideal_of(resolution)
-  resolution_is_fair(resolution, items, due)
-  scaling_keeps_order(first_receives(settlement), 50 * unit_of(settlement), due.first)
-  if settlement.split is none {
-    nobody_gets_more_than_everything(settlement.first, settlement.second, items)
-  }
-}
-
-spec fn shows_equal_points(settlement: Settlement) -> Bool {
-  settlement.first_points == settlement.second_points
-}
-
-proof fn even_points_are_equal(settlement: Settlement) {
-  require reports_its_points(settlement), is_even(settlement)
-  claim shows_equal_points(settlement)
-
-  (points, unit) = (first_receives(settlement), unit_of(settlement))
-  same_value_is_equal(settlement.first_points, points, unit, settlement.second_points, points, unit)
 }

@@ -240,6 +240,16 @@ pub spec fn gives_fair_shares(settlement: Settlement, due: Entitlements) -> Bool
       >= 100 * due.second * unit_of(settlement)
 }
 
+// Both parties receive the same number of their own points, and at least half.
+pub spec fn is_even(settlement: Settlement) -> Bool {
+  first_receives(settlement) == second_receives(settlement)
+    and first_receives(settlement) >= 50 * unit_of(settlement)
+}
+
+pub spec fn shows_equal_points(settlement: Settlement) -> Bool {
+  settlement.first_points == settlement.second_points
+}
+
 pub spec fn resolves(resolution: Resolution, items: [Item], entitlements: Entitlements) -> Bool {
   match resolution {
     :matched(settlement) => is_sound(settlement, items)
@@ -292,6 +302,10 @@ pub spec fn ideal_of(resolution: Resolution) -> Settlement {
 pub spec fn have_same_points(a: Resolution, b: Resolution) -> Bool {
   ideal_of(a).first_points == ideal_of(b).first_points
     and ideal_of(a).second_points == ideal_of(b).second_points
+}
+
+pub spec fn still_asks(listed: Resolution, other: Resolution) -> Bool {
+  listed is not :indivisible(_) or other is :indivisible(_)
 }
 
 // The first party has the start of the ranking, the second has its end, and a split item is
@@ -381,6 +395,20 @@ pub spec fn keeps_floor(score: Score, due: Entitlements) -> Bool {
     and if due.second > due.first {
       score.second * total >= 100 * (due.second - due.first) * score.unit
     }
+}
+
+// Whatever counts as fairest, the major partner never leaves with nothing. With three times the
+// other's entitlement, it gets at least half of its points.
+pub spec fn protect_the_major_partner(settlements: [Settlement], due: Entitlements) -> Bool {
+  every settlement in settlements {
+    is_protected(settlement.first_points, due.first, due.second)
+      and is_protected(settlement.second_points, due.second, due.first)
+  }
+}
+
+pub spec fn is_protected(points: Fraction, own: Int, other: Int) -> Bool {
+  (if own > other { points.numerator > 0 })
+    and if own >= 3 * other { points.numerator >= 50 * points.denominator }
 }
 
 // Every workable division that keeps the floor gives whoever is behind less than one of these does,

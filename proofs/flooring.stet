@@ -4,8 +4,8 @@ import ../allotment { Allotment }
 import ../dispute { Entitlements, Item }
 import ../ranking { is_ranked }
 import ../rules {
-  Division, Score, adds_up, improves, is_no_less_fair, keeps_floor, lower_of, misses_nothing,
-  reports_its_points, score_of,
+  Division, Score, adds_up, are_the_fairest, improves, is_no_less_fair, is_protected, keeps_floor,
+  lower_of, misses_nothing, protect_the_major_partner, reports_its_points, score_of,
 }
 import ../settlement { Settlement }
 import ../workable { may_be_split }
@@ -45,6 +45,18 @@ pub proof fn floor_is_by_value(settlement: Settlement, due: Entitlements) {
   score = score_of(settlement)
   received = if due.first >= due.second { score.first } else { score.second }
   bound_is_by_value(points, received, score.unit, due.first + due.second, 100 * gap)
+}
+
+pub proof fn floor_protects(settlements: [Settlement], items: [Item], due: Entitlements) {
+  require are_the_fairest(settlements, items, due)
+  claim protect_the_major_partner(settlements, due)
+
+  prove every settlement in settlements {
+    is_protected(settlement.first_points, due.first, due.second)
+      and is_protected(settlement.second_points, due.second, due.first)
+  } by {
+    floor_is_by_value(settlement, due)
+  }
 }
 
 // Two amounts compare as they do with a bound that's between them.

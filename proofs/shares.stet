@@ -1,12 +1,14 @@
-// Why the adjusted winner settlement gives each party at least its share.
+// Why the adjusted winner settlement gives each party at least its share, and equals the same.
 import ../balance { Resolution }
 import ../dispute { Entitlements, Item }
 import ../rules {
-  Division, Score, adds_up, gives_fair_shares, ideal_of, improves, is_efficient, matches, resolves,
-  score_of,
+  Division, Score, adds_up, first_receives, gives_fair_shares, ideal_of, improves, is_efficient,
+  is_even, matches, reports_its_points, resolves, score_of, shows_equal_points, unit_of,
 }
 import ../settlement { Settlement }
+import ./bounds { nobody_gets_more_than_everything }
 import ./divisions { repeated, sharing_everything }
+import ./values { same_value_is_equal }
 
 pub proof fn resolution_is_fair(resolution: Resolution, items: [Item], due: Entitlements) {
   require adds_up(items), resolves(resolution, items, due)
@@ -32,4 +34,24 @@ proof fn sharing_is_no_better(items: [Item], score: Score, share: Int, parts: In
 
   sharing = Division { shares: repeated(share, items.size), parts }
   sharing_everything(items, sharing, share)
+}
+
+pub proof fn resolution_is_even(resolution: Resolution, items: [Item], due: Entitlements) {
+  require adds_up(items), resolves(resolution, items, due), due.first == due.second
+  claim resolution is not :unmatched(_) and is_even(ideal_of(resolution))
+
+  settlement = ideal_of(resolution)
+  resolution_is_fair(resolution, items, due)
+  scaling_keeps_order(first_receives(settlement), 50 * unit_of(settlement), due.first)
+  if settlement.split is none {
+    nobody_gets_more_than_everything(settlement.first, settlement.second, items)
+  }
+}
+
+pub proof fn even_points_are_equal(settlement: Settlement) {
+  require reports_its_points(settlement), is_even(settlement)
+  claim shows_equal_points(settlement)
+
+  (points, unit) = (first_receives(settlement), unit_of(settlement))
+  same_value_is_equal(settlement.first_points, points, unit, settlement.second_points, points, unit)
 }

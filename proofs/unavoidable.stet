@@ -2,12 +2,13 @@
 //
 // Take the weights that make the split item a toss-up. A division that's as good as the ideal has
 // the highest weighted total too, so it can only differ from the ideal in the tied items.
-import ../dispute { Item, Points }
+import ../balance { Resolution }
+import ../dispute { Entitlements, Item, Points }
 import ../fraction { Fraction }
 import ../ranking { is_ranked }
 import ../rules {
-  Division, Score, first_gets, follows, hands_out, has_same_ratio, is_as_good, is_out_of_reach,
-  points_ahead, reports_its_points, score_from, score_of,
+  Division, Score, adds_up, first_gets, follows, hands_out, has_same_ratio, is_as_good,
+  is_out_of_reach, points_ahead, reports_its_points, resolves, score_from, score_of, still_asks,
 }
 import ../settlement { Settlement }
 import ./bounds { is_within_total }
@@ -17,6 +18,7 @@ import ./efficiency {
   split_is_highest,
 }
 import ./subsets { can_make, first_is_optional }
+import ./uniqueness { resolutions_agree }
 import ./values { bound_is_by_value }
 
 pub spec fn whole_amount(item: Item, like: Item) -> Points {
@@ -173,7 +175,7 @@ proof fn item_is_near(item: Item, like: Item, share: Int, parts: Int, least: Int
   mul_monotonic(share, parts, item.first)
 }
 
-pub proof fn same_points_are_in_reach(ideal: Settlement, other: Settlement, items: [Item]) {
+proof fn same_points_are_in_reach(ideal: Settlement, other: Settlement, items: [Item]) {
   require reports_its_points(ideal), reports_its_points(other), hands_out(other, items)
   require ideal.first_points == other.first_points, ideal.second_points == other.second_points
   require if other.split is some(split) { split.item.is_divisible }
@@ -184,4 +186,23 @@ pub proof fn same_points_are_in_reach(ideal: Settlement, other: Settlement, item
   bound_is_by_value(ideal.second_points, a.second, a.unit, b.unit, b.second)
   division = division_of(other, items)
   prove division.spares(items) and is_as_good(score_from(items, division), score_of(ideal))
+}
+
+// Every order has the same ideal points, so none can reach them if this one can't.
+pub proof fn choice_remains(
+  listed: Resolution,
+  items: [Item],
+  other: Resolution,
+  relisted: [Item],
+  due: Entitlements,
+) {
+  require adds_up(items), is_permutation(relisted, items)
+  require resolves(listed, items, due), resolves(other, relisted, due)
+  require if listed is :indivisible(choice) { is_out_of_reach(choice.ideal, items) }
+  claim still_asks(listed, other)
+
+  resolutions_agree(listed, items, other, relisted, due)
+  if listed is :indivisible(choice) and other is :matched(settlement) {
+    same_points_are_in_reach(choice.ideal, settlement, items)
+  }
 }
