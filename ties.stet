@@ -2,12 +2,21 @@
 // for an order that doesn't stop in the middle of an item that can't be divided.
 import ./balance { Alternatives }
 import ./dispute { Item, Points, total_points }
+import ./fraction { Fraction }
 import ./proofs/bounds { is_within_total, rounding_keeps_order }
-import ./proofs/regrouping { are_all_tied, is_regrouping, regrouping_spares, unmoved }
-import ./proofs/subsets { are_nonzero, can_make, makes, next_is_optional, picked }
-import ./proofs/unavoidable { adjustable_points, has_no_subset, is_near, whole_amounts }
+import ./proofs/regrouping { is_regrouping, regrouping_spares, unmoved }
+import ./proofs/subsets { are_positions, can_make, makes, next_is_optional, picked }
+import ./proofs/unavoidable {
+  adjustable_points, amounts_of, has_no_subset, is_near, is_whole_tie, whole_ties,
+}
 import ./ranking { ranks_before }
 import ./rules { first_total, has_same_ratio, points_ahead }
+
+// How many of its points the first party has to get from the movable items.
+data Needed { least: Int, most: Int }
+
+// The movable items that each party is to get, in the order that they were ranked.
+data Picks { first: List<Item>, second: List<Item> }
 
 // Returns the same items, listed so that ranking them again spares every indivisible one. Returns
 // none if no order does.
@@ -20,49 +29,11 @@ pub fn sparing_order(ranking: [Item], stuck: Alternatives) -> List<Item>? {
 
   claim if result is none { has_no_subset(ranking, stuck.item, stuck.ideal.first_points) }
 
-  // Amounts are in the first party's points. It needs between `least` and `most` from tied items
-  // that it gets whole, and the divisible ones make up the rest.
-  ideal = stuck.ideal.first_points
-  secured = ranking.filter(item => ranks_before(item, stuck.item)).sum(item => item.first)
-  tied = ranking.filter(item => is_tied(item, stuck.item))
-  adjustable = tied.filter(item => item.is_divisible).sum(item => item.first)
-  rounded_down = Int(ideal.numerator / ideal.denominator)
-  rounded_up = if ideal.denominator == 1 { rounded_down } else { rounded_down + 1 }
-  (least, most) = (rounded_up - secured - adjustable, rounded_down - secured)
-
-  amounts: List<Points> = ranking.map(item => {
-    if is_tied(item, stuck.item) and not item.is_divisible { item.first } else { 0 }
-  })
-
-  prove secured == points_ahead(ranking, stuck.item)
-  prove adjustable == adjustable_points(ranking, stuck.item)
-  prove amounts == whole_amounts(ranking, stuck.item)
-  prove every sum in 0..101 {
-    is_near(ranking, stuck.item, sum, ideal.numerator, ideal.denominator) == (least <= sum <= most)
-  } by {
-    rounding_keeps_order(ideal, secured + sum)
-    rounding_keeps_order(ideal, secured + sum + adjustable)
-  }
-
-  chosen = try subset_between(amounts, least, most)
-  var front = List<Item>(), middle = List<Item>(), back = List<Item>()
-  for at, item in ranking {
-    invariant is_permutation(front + middle + back, ranking[..at])
-    invariant are_all_tied(front, stuck.item) and are_all_tied(back, stuck.item)
-    invariant first_total(front) == picked(amounts[..at], chosen)
-    invariant middle == unmoved(ranking[..at], stuck.item)
-
-    if chosen.has(at) {
-      front.push(item)
-    } else if amounts[at] == 0 {
-      middle.push(item)
-    } else {
-      back.push(item)
-    }
-  }
-
-  proof regrouping_spares(front, back, ranking, stuck.item, ideal)
-  front + middle + back
+  (like, ideal) = (stuck.item, stuck.ideal.first_points)
+  needed = points_needed(ranking, like, ideal)
+  picks = try pick(movable_items(ranking, like), needed)
+  proof regrouping_spares(picks.first, picks.second, ranking, like, ideal)
+  regrouped(ranking, like, picks)
 }
 
 fn is_tied(a: Item, b: Item) -> Bool {
@@ -71,12 +42,91 @@ fn is_tied(a: Item, b: Item) -> Bool {
   not ranks_before(a, b) and not ranks_before(b, a)
 }
 
+// Only the tied items that can't be divided are moved. Every other item is left where it is.
+fn is_movable(item: Item, like: Item) -> Bool {
+  claim result == is_whole_tie(item, like)
+
+  is_tied(item, like) and not item.is_divisible
+}
+
+fn movable_items(ranking: [Item], like: Item) -> List<Item> {
+  claim result == whole_ties(ranking, like)
+
+  ranking.filter(item => is_movable(item, like))
+}
+
+// The first party has the items that rank before the tie, and the tie's divisible items can make up
+// anything from none of their points to all. The movable ones have to bring the rest of `ideal`.
+fn points_needed(ranking: [Item], like: Item, ideal: Fraction) -> Needed {
+  proved require is_within_total(ideal)
+  claim result.most <= total_points
+  claim every sum in 0..101 {
+    is_near(ranking, like, sum, ideal.numerator, ideal.denominator)
+      == (result.least <= sum <= result.most)
+  }
+
+  secured = ranking.filter(item => ranks_before(item, like)).sum(item => item.first)
+  adjustable =
+    ranking.filter(item => is_tied(item, like) and item.is_divisible).sum(item => item.first)
+  rounded_down = Int(ideal.numerator / ideal.denominator)
+  rounded_up = if ideal.denominator == 1 { rounded_down } else { rounded_down + 1 }
+  needed = Needed { least: rounded_up - secured - adjustable, most: rounded_down - secured }
+
+  prove secured == points_ahead(ranking, like)
+  prove adjustable == adjustable_points(ranking, like)
+  prove every sum in 0..101 {
+    is_near(ranking, like, sum, ideal.numerator, ideal.denominator)
+      == (needed.least <= sum <= needed.most)
+  } by {
+    rounding_keeps_order(ideal, secured + sum)
+    rounding_keeps_order(ideal, secured + sum + adjustable)
+  }
+
+  needed
+}
+
+// Returns none if no choice of these items gives the first party what it needs.
+fn pick(movable: [Item], needed: Needed) -> Picks? {
+  proved require needed.most <= total_points
+  claim if result is some(picks) {
+    is_permutation(picks.first + picks.second, movable)
+      and needed.least <= first_total(picks.first) <= needed.most
+  }
+
+  claim if result is none {
+    every sum in needed.least..needed.most + 1 { not can_make(amounts_of(movable), sum) }
+  }
+
+  amounts: List<Points> = movable.map(item => item.first)
+  prove amounts == amounts_of(movable)
+  chosen = try subset_between(amounts, needed.least, needed.most)
+  var first = List<Item>(), second = List<Item>()
+  for at, item in movable {
+    invariant is_permutation(first + second, movable[..at])
+    invariant first_total(first) == picked(amounts[..at], chosen)
+
+    if chosen.has(at) { first.push(item) } else { second.push(item) }
+  }
+
+  Picks { first, second }
+}
+
+// Ranking keeps tied items in their listed order, so the first party's picks come before the
+// divisible ones, and the second's come after them.
+fn regrouped(ranking: [Item], like: Item, take picks: Picks) -> List<Item> {
+  claim result == (old picks).first + unmoved(ranking, like) + (old picks).second
+
+  staying = ranking.filter(item => not is_movable(item, like))
+  prove staying == unmoved(ranking, like)
+  picks.first + staying + picks.second
+}
+
 // Returns the positions of some amounts whose sum is in the range. It keeps one subset for each
 // sum, and there are only a hundred points to add up.
 fn subset_between(amounts: [Points], least: Int, most: Int) -> List<Int>? {
   require most <= total_points
   claim if result is some(chosen) {
-    are_nonzero(amounts, chosen) and least <= picked(amounts, chosen) <= most
+    are_positions(amounts, chosen) and least <= picked(amounts, chosen) <= most
   }
 
   claim if result is none {
@@ -90,7 +140,6 @@ fn subset_between(amounts: [Points], least: Int, most: Int) -> List<Int>? {
       if can_make(amounts[..at], sum) { subsets.has(sum) }
     }
 
-    if amount == 0 { continue }
     spec known = subsets
     entries = subsets.entry_list()
     for done, entry in entries {

@@ -15,7 +15,7 @@ import ../rules {
 import ../settlement { Settlement }
 import ../settling { Outcome }
 import ./stability { ranking_is_transitive }
-import ./unavoidable { adjustable_points, is_near, whole_amount }
+import ./unavoidable { adjustable_points, is_near, is_whole_tie, whole_ties }
 import ./uniqueness { resolutions_agree }
 import ./values { bound_is_by_value }
 
@@ -69,12 +69,12 @@ pub proof fn second_try_matches(
   }
 }
 
-pub spec fn are_all_tied(items: [Item], like: Item) -> Bool {
+spec fn are_all_tied(items: [Item], like: Item) -> Bool {
   every item in items { has_same_ratio(item, like) }
 }
 
 pub spec fn unmoved(items: [Item], like: Item) -> [Item] {
-  items.filter(item => whole_amount(item, like) == 0)
+  items.filter(item => not is_whole_tie(item, like))
 }
 
 pub proof fn regrouping_spares(
@@ -84,13 +84,15 @@ pub proof fn regrouping_spares(
   like: Item,
   points: Fraction,
 ) {
-  require is_permutation(front + unmoved(items, like) + back, items)
-  require are_all_tied(front, like), are_all_tied(back, like)
+  require is_permutation(front + back, whole_ties(items, like))
   require is_near(items, like, first_total(front), points.numerator, points.denominator)
+  claim is_permutation(front + unmoved(items, like) + back, items)
   claim is_regrouping(front + unmoved(items, like) + back, items, like, points)
 
   middle = unmoved(items, like)
   reordered = front + middle + back
+  prove is_permutation(reordered, items)
+  prove are_all_tied(front, like) and are_all_tied(back, like)
   adjustable = tied_with(middle, like)
   tied = front + adjustable + back
   prove tied_with(reordered, like) == tied
@@ -127,9 +129,7 @@ proof fn stops_in_the_middle(
   require points.numerator
     <= (ahead + first_total(front) + first_total(middle)) * points.denominator
 
-  claim if is_partway(points, ahead + first_total(all[..at]), all[at].first) {
-    middle.has(all[at]) and all[at].first > 0
-  }
+  claim if is_partway(points, ahead + first_total(all[..at]), all[at].first) { middle.has(all[at]) }
 
   start = ahead + first_total(all[..at])
   if at < front.size {

@@ -16,20 +16,18 @@ pub spec fn picked(amounts: [Points], positions: [Int]) -> Int {
   picked(earlier, positions) + if positions.has(earlier.size) { last } else { 0 }
 }
 
-pub spec fn are_nonzero(amounts: [Points], positions: [Int]) -> Bool {
-  every at in positions { 0 <= at < amounts.size and amounts[at] > 0 }
+pub spec fn are_positions(amounts: [Points], positions: [Int]) -> Bool {
+  every at in positions { 0 <= at < amounts.size }
 }
 
 pub spec fn makes(amounts: [Points], positions: [Int], sum: Int) -> Bool {
-  are_nonzero(amounts, positions) and picked(amounts, positions) == sum
+  are_positions(amounts, positions) and picked(amounts, positions) == sum
 }
 
 pub proof fn next_is_optional(amounts: [Points], at: Int, positions: [Int], sum: Int) {
   require 0 <= at < amounts.size, makes(amounts[..at], positions, sum)
   claim makes(amounts[..at + 1], positions, sum)
-  claim if amounts[at] > 0 {
-    makes(amounts[..at + 1], positions + [at], sum + amounts[at])
-  }
+  claim makes(amounts[..at + 1], positions + [at], sum + amounts[at])
 }
 
 pub proof fn first_is_optional(amounts: [Points], sum: Int) {

@@ -21,13 +21,16 @@ import ./subsets { can_make, first_is_optional }
 import ./uniqueness { resolutions_agree }
 import ./values { bound_is_by_value }
 
-pub spec fn whole_amount(item: Item, like: Item) -> Points {
-  if has_same_ratio(item, like) and not item.is_divisible { item.first } else { 0 }
+// It ties with `like`, and has to go whole to one party.
+pub spec fn is_whole_tie(item: Item, like: Item) -> Bool {
+  has_same_ratio(item, like) and not item.is_divisible
 }
 
-pub spec fn whole_amounts(items: [Item], like: Item) -> [Points] {
-  items.map(item => whole_amount(item, like))
+pub spec fn whole_ties(items: [Item], like: Item) -> [Item] {
+  items.filter(item => is_whole_tie(item, like))
 }
+
+pub spec fn amounts_of(items: [Item]) -> [Points] { items.map(item => item.first) }
 
 pub spec fn adjustable_points(items: [Item], like: Item) -> Int {
   items.sum(item => if has_same_ratio(item, like) and item.is_divisible { item.first } else { 0 })
@@ -41,7 +44,7 @@ pub spec fn is_near(items: [Item], like: Item, sum: Int, numerator: Int, denomin
 
 pub spec fn has_no_subset(items: [Item], like: Item, points: Fraction) -> Bool {
   every sum in 0..101 {
-    if can_make(whole_amounts(items, like), sum) {
+    if can_make(amounts_of(whole_ties(items, like)), sum) {
       not is_near(items, like, sum, points.numerator, points.denominator)
     }
   }
@@ -107,17 +110,24 @@ spec fn whole_sum(items: [Item], division: Division, like: Item) -> Int {
 
   if items.size == 0 or division.shares.size == 0 { return 0 }
   whole_sum(items[1..], division.rest(), like)
-    + if division.shares[0] > 0 { whole_amount(items[0], like) } else { 0 }
+    + if division.shares[0] > 0 and is_whole_tie(items[0], like) { items[0].first } else { 0 }
 }
 
 proof fn whole_sum_can_be_made(items: [Item], division: Division, like: Item) {
   require division.shares.size == items.size
   decreases items.size
-  claim can_make(whole_amounts(items, like), whole_sum(items, division, like))
+  claim can_make(amounts_of(whole_ties(items, like)), whole_sum(items, division, like))
 
   if items.size > 0 {
     whole_sum_can_be_made(items[1..], division.rest(), like)
-    first_is_optional(whole_amounts(items, like), whole_sum(items[1..], division.rest(), like))
+    (ties, later) = (whole_ties(items, like), whole_ties(items[1..], like))
+    if is_whole_tie(items[0], like) {
+      prove ties == [items[0]] + later
+      prove amounts_of(ties)[1..] == amounts_of(later)
+      first_is_optional(amounts_of(ties), whole_sum(items[1..], division.rest(), like))
+    } else {
+      prove ties == later
+    }
   }
 }
 
@@ -165,7 +175,8 @@ proof fn item_is_near(item: Item, like: Item, share: Int, parts: Int, least: Int
   require 0 <= share <= parts, item.is_divisible or share == 0 or share == parts
   require like.first > 0, like.second > 0, a * share + b * (parts - share) == max(a, b) * parts
   require least
-    == (if a > b { item.first } else { 0 }) + if share > 0 { whole_amount(item, like) } else { 0 }
+    == (if a > b { item.first } else { 0 })
+      + if share > 0 and is_whole_tie(item, like) { item.first } else { 0 }
   require adjustable
     == if has_same_ratio(item, like) and item.is_divisible { item.first } else { 0 }
 
