@@ -70,7 +70,7 @@ pub fn balanced_point(curve: Curve, entitlements: Entitlements) -> Stop {
   claim result.is_on_target == matches(result.settlement, entitlements)
 
   Entitlements { first, second } = entitlements
-  walk(curve, Target { first_weight: second, second_weight: first, level: 0 })
+  walk(curve, Target { first_weight: u64(second), second_weight: u64(first), level: 0 })
 }
 
 // The settlement that's reached, or that would be if its item could be divided.

@@ -32,9 +32,9 @@ pub fn crossing(curve: Curve, entitlements: Entitlements) -> Stop {
   (first, second) = (i128(entitlements.first), i128(entitlements.second))
   level = total_points * (first - second)
   target = if first >= second {
-    Target { first_weight: first + second, second_weight: 0, level }
+    Target { first_weight: u64(first + second), second_weight: 0, level }
   } else {
-    Target { first_weight: 0, second_weight: first + second, level }
+    Target { first_weight: 0, second_weight: u64(first + second), level }
   }
 
   walk(curve, target)

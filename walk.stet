@@ -9,9 +9,8 @@ const max_weight: i128 = 2 * i128(Int.max_value())
 
 // The pairs of points where `first_points * first_weight - second_points * second_weight` is
 // `level`. The weights come from the entitlements, so they add up to no more than two Ints.
-pub data Target { first_weight: i128, second_weight: i128, level: i128 }
-  where 0 <= first_weight <= max_weight
-    and 0 <= second_weight <= max_weight - first_weight
+pub data Target { first_weight: u64, second_weight: u64, level: i128 }
+  where i128(first_weight) + second_weight <= max_weight
     and -100 * max_weight <= level <= 100 * max_weight
 
 // If the curve never meets the target, the settlement is at whichever end is nearer to it.
@@ -44,7 +43,7 @@ pub fn walk(curve: Curve, target: Target) -> Stop {
 
 // How far the corner is past the target. It's negative if the corner is short of it.
 fn overshoot(corner: Corner, target: Target) -> i128 {
-  corner.first_points * target.first_weight
-    - corner.second_points * target.second_weight
+  i128(corner.first_points) * target.first_weight
+    - i128(corner.second_points) * target.second_weight
     - target.level
 }
