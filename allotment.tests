@@ -1,4 +1,5 @@
-import ./tests/disputes { Drafts, dispute_of, indivisible, names, whole_divisions }
+import ./tests/answers { names }
+import ./tests/disputes { Drafts, dispute_of, indivisible, whole_divisions }
 
 fn first_lists(items: [Item]) -> List<Text> {
   efficient_allotments(items).map(allotment => names(allotment.first).join(" "))

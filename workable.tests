@@ -1,4 +1,5 @@
-import ./tests/disputes { indivisible, item, summary }
+import ./tests/answers { summary }
+import ./tests/disputes { indivisible, item }
 
 fn found(items: [Item], first: Int = 1, second: Int = 1) -> Text {
   fairest_workable(items, Entitlements { first, second }).map(summary).join(", or ")

@@ -1,5 +1,6 @@
 import settling { Item, WrongTotal, trade_offs }
-import ./disputes { Drafts, dispute_of, divorce, item, names, whole_divisions }
+import ./answers { names }
+import ./disputes { Drafts, dispute_of, divorce, item, whole_divisions }
 
 fn corner_points(items: [Item]) -> List<(Int, Int)> {
   trade_offs(items).corners.map(corner => (Int(corner.first_points), Int(corner.second_points)))

@@ -1,13 +1,11 @@
 // Disputes for the other tests to use.
-import settling { Item, Settlement }
+import settling { Item }
 
 pub fn item(name: Str, first: Int, second: Int) -> Item { Item { name, first, second } }
 
 pub fn indivisible(name: Str, first: Int, second: Int) -> Item {
   Item { name, first, second, is_divisible: false }
 }
-
-pub fn names(items: [Item]) -> List<Text> { items.map(each_item => each_item.name) }
 
 // A divorce in which both parties want all five items.
 pub fn divorce() -> List<Item> {
@@ -60,15 +58,4 @@ pub fn whole_divisions(items: [Item]) -> List<(Int, Int)> {
   }
 
   found
-}
-
-// As in "van + 1/3 kiln = 70 | sign + 2/3 kiln = 70", with the first party on the left.
-pub fn summary(settlement: Settlement) -> Text {
-  var first = names(settlement.first), second = names(settlement.second)
-  if settlement.split is some(split) {
-    first.push("{split.first} {split.item.name}")
-    second.push("{split.second} {split.item.name}")
-  }
-
-  "{first.join(" + ")} = {settlement.first_points} | {second.join(" + ")} = {settlement.second_points}"
 }

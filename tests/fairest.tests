@@ -1,5 +1,6 @@
 import settling { Counts, Entitlements, Item, Offer, WrongTotal, fairest, settle }
-import ./disputes { indivisible, item, pottery, summary }
+import ./answers { offered, summary }
+import ./disputes { indivisible, item, pottery }
 
 fn described(offer: Offer) -> Text {
   behind = offer.behind?.name else "nobody"
@@ -8,12 +9,9 @@ fn described(offer: Offer) -> Text {
   "{summary(offer.settlement)}; {behind} behind; below {below}; shares {shares}"
 }
 
-fn offered(items: [Item], first: Int = 1, second: Int = 1) -> List<Text> {
+// Each offer's summary, and all that it says about the settlement.
+fn reported(items: [Item], first: Int = 1, second: Int = 1) -> List<Text> {
   fairest(items, Entitlements { first, second }).map(described)
-}
-
-fn settled(items: [Item], first: Int, second: Int) -> List<Text> {
-  fairest(items, Entitlements { first, second }).map(offer => summary(offer.settlement))
 }
 
 fn swapped(items: [Item]) -> List<Item> {
@@ -21,7 +19,7 @@ fn swapped(items: [Item]) -> List<Item> {
 }
 
 test "another item is split in place of one that can't be" {
-  expect offered(pottery()) == [
+  expect reported(pottery()) == [
     "van + 1/4 sign = 115/2 | kiln + 3/4 sign = 115/2; nobody behind; below 35/6 and 35/6; shares true and true",
   ]
 
@@ -29,7 +27,7 @@ test "another item is split in place of one that can't be" {
 }
 
 test "the entitlements can change who gets the indivisible item" {
-  expect offered(pottery(), 2, 3) == [
+  expect reported(pottery(), 2, 3) == [
     "sign + 9/16 kiln = 165/4 | van + 7/16 kiln = 495/8; nobody behind; below 765/92 and 2295/184; shares true and true",
   ]
 }
@@ -42,7 +40,7 @@ test "an uneven settlement beats a level one that's worse for both" {
     item("stock", 25, 15),
   ]
 
-  expect offered(items) == [
+  expect reported(items) == [
     "brand + stock = 60 | van + kiln = 70; first behind; below 40/9 and 0; shares true and true",
   ]
 }
@@ -51,7 +49,7 @@ test "if either party could be behind, there's a settlement for each" {
   (a, b, c) = (indivisible("A", 20, 20), indivisible("B", 45, 45), indivisible("C", 35, 35))
   items = each([a, b, c], [a, c, b], [b, a, c], [b, c, a], [c, a, b], [c, b, a])
   pair = items.filter(lot => lot != b).map(lot => lot.name).join(" + ")
-  expect offered(items) == [
+  expect reported(items) == [
     "{pair} = 55 | B = 45; second behind; below 0 and 5; shares true and false",
     "B = 45 | {pair} = 55; first behind; below 5 and 0; shares false and true",
   ]
@@ -59,13 +57,13 @@ test "if either party could be behind, there's a settlement for each" {
 
 test "items that share a name are handed out separately" {
   items = [indivisible("van", 30, 30), indivisible("van", 30, 30), indivisible("kiln", 40, 40)]
-  expect settled(items, 1, 1) == ["van + van = 60 | kiln = 40", "kiln = 40 | van + van = 60"]
+  expect offered(items, 1, 1) == ["van + van = 60 | kiln = 40", "kiln = 40 | van + van = 60"]
 }
 
 test "the larger entitlement is ahead in the first of two settlements" {
   items = [indivisible("van", 40, 53), indivisible("brand", 46, 27), item("cash", 14, 20)]
-  expect settled(items, 3, 1) == ["van + brand = 86 | cash = 20", "brand + cash = 60 | van = 53"]
-  expect settled(swapped(items), 1, 3)
+  expect offered(items, 3, 1) == ["van + brand = 86 | cash = 20", "brand + cash = 60 | van = 53"]
+  expect offered(swapped(items), 1, 3)
     == ["cash = 20 | van + brand = 86", "van = 53 | cash + brand = 60"]
 }
 
@@ -79,7 +77,7 @@ fn estate(stock: Int) -> List<Item> {
 }
 
 test "the party that's behind gets all that can be divided, and may still miss its share" {
-  expect offered(estate(15)) == [
+  expect reported(estate(15)) == [
     "house + files = 70 | cash + stock = 40; second behind; below 0 and 180/13; shares true and false",
   ]
 }
@@ -91,7 +89,7 @@ test "wrong totals are refused, as settle refuses them" {
 
 test "an unmatched settlement is returned as it is" {
   items = [indivisible("brand", 100, 40), indivisible("van", 0, 60)]
-  expect offered(items, 9, 1)
+  expect reported(items, 9, 1)
     == ["brand = 100 | van = 60; first behind; below 0 and 0; shares true and true"]
 }
 
@@ -99,14 +97,14 @@ test "a matched settlement is returned as it is, even if an earlier lot could go
   items = [item("cash", 50, 50), indivisible("van", 50, 50)]
   :matched(settlement) = settle(items).resolution else panic("not matched")
   expect fairest(items).map(offer => offer.settlement) == [settlement]
-  expect offered(items)
+  expect reported(items)
     == ["cash = 50 | van = 50; nobody behind; below 0 and 0; shares true and true"]
 }
 
 test "of a hundred equal lots, the first party gets those listed first" {
   lots = List.filled_by(100, at => indivisible("lot {at}", 1, 1))
   labels = lots.map(lot => lot.name)
-  expect offered(lots, 2, 1) == [
+  expect reported(lots, 2, 1) == [
     "{labels[..67].join(" + ")} = 67 | {labels[67..].join(" + ")} = 33; second behind; below 0 and 1/3; shares true and false",
     "{labels[..66].join(" + ")} = 66 | {labels[66..].join(" + ")} = 34; first behind; below 2/3 and 0; shares false and true",
   ]
@@ -127,40 +125,40 @@ test "the largest entitlements are exact" {
 
 test "the smallest difference in entitlements decides who is behind, and who gets their share" {
   (lots, most) = ([indivisible("A", 50, 50), indivisible("B", 50, 50)], Int.max_value())
-  expect offered(lots, most - 1, most) == [
+  expect reported(lots, most - 1, most) == [
     "A = 50 | B = 50; second behind; below 0 and 50/18446744073709551613; shares true and false",
   ]
 }
 
 test "the minor partner doesn't get the house" {
   items = [indivisible("house", 91, 98), item("cash", 5, 1), item("stock", 4, 1)]
-  expect offered(items, 3, 1)
+  expect reported(items, 3, 1)
     == ["house = 91 | cash + stock = 2; second behind; below 0 and 258/11; shares true and false"]
 }
 
 test "the smaller entitlement may get nothing" {
-  expect offered([indivisible("house", 99, 100), item("pen", 1, 0)], 99, 1)
+  expect reported([indivisible("house", 99, 100), item("pen", 1, 0)], 99, 1)
     == ["house + pen = 100 |  = 0; second behind; below 0 and 10000/9999; shares true and false"]
 }
 
 test "only equals toss a coin for a lone house" {
   (house, most) = ([indivisible("house", 100, 100)], Int.max_value())
   (to_first, to_second) = ("house = 100 |  = 0", " = 0 | house = 100")
-  expect settled(house, 99, 1) == [to_first]
-  expect offered(house, 2, 3)
+  expect offered(house, 99, 1) == [to_first]
+  expect reported(house, 2, 3)
     == ["{to_second}; first behind; below 40 and 0; shares false and true"]
-  expect settled(house, most, most - 1) == [to_first]
-  expect settled(house, most - 1, most) == [to_second]
-  expect settled(house, 1, 1) == [to_first, to_second]
-  expect settled(house, most, most) == [to_first, to_second]
+  expect offered(house, most, most - 1) == [to_first]
+  expect offered(house, most - 1, most) == [to_second]
+  expect offered(house, 1, 1) == [to_first, to_second]
+  expect offered(house, most, most) == [to_first, to_second]
 }
 
 test "exactly the floor is enough" {
   lots = [indivisible("A", 60, 60), indivisible("B", 40, 40)]
-  expect offered(lots, 4, 1)
+  expect reported(lots, 4, 1)
     == ["A = 60 | B = 40; first behind; below 20 and 0; shares false and true"]
-  expect settled(lots, 1, 4) == ["B = 40 | A = 60"]
-  expect settled(lots, each(5, 1_000_000), 1) == ["A + B = 100 |  = 0"]
+  expect offered(lots, 1, 4) == ["B = 40 | A = 60"]
+  expect offered(lots, each(5, 1_000_000), 1) == ["A + B = 100 |  = 0"]
 }
 
 fn farm() -> List<Item> {
@@ -168,18 +166,18 @@ fn farm() -> List<Item> {
 }
 
 test "an item is split to reach the floor" {
-  expect offered(farm(), 9, 1) == [
+  expect reported(farm(), 9, 1) == [
     "house + 13/24 stock = 80 | cash + 11/24 stock = 173/24; second behind; below 2665/217 and 15859/5208; shares false and false",
   ]
 
-  expect offered(swapped(farm()), 1, 9) == [
+  expect reported(swapped(farm()), 1, 9) == [
     "cash + 11/24 stock = 173/24 | house + 13/24 stock = 80; first behind; below 15859/5208 and 2665/217; shares false and false",
   ]
 }
 
 test "nothing is split if whole items reach the floor exactly" {
   items = [indivisible("house", 67, 89), item("stock", 13, 4), item("cash", 20, 7)]
-  expect offered(items, 9, 1) == [
+  expect reported(items, 9, 1) == [
     "house + stock = 80 | cash = 7; second behind; below 2665/217 and 706/217; shares false and false",
   ]
 }
@@ -192,7 +190,7 @@ test "tied items reach the floor in their listed order" {
     item("cash", 9, 5),
   ]
 
-  expect settled(items, 9, 1) == ["house + stock + 1/12 tools = 80 | cash + 11/12 tools = 31/4"]
+  expect offered(items, 9, 1) == ["house + stock + 1/12 tools = 80 | cash + 11/12 tools = 31/4"]
 }
 
 test "an item that's split to reach the second party's floor can be counted in units" {
@@ -213,7 +211,7 @@ test "an item that's split to reach the second party's floor can be counted in u
 
 test "the floor is passed if nothing can be split to reach it" {
   items = farm().map(lot => Item { ..lot, is_divisible: false })
-  expect offered(items, 9, 1) == [
+  expect reported(items, 9, 1) == [
     "house + stock = 91 | cash = 4; second behind; below 278/217 and 1357/217; shares true and false",
   ]
 }

@@ -1,7 +1,8 @@
 // Compares `fairest` with a search of every division, which knows nothing of rankings or curves.
 import random
-import settling { Entitlements, Fraction, Item, Offer, Party, fairest, settle, trade_offs }
-import ./disputes { Draft, Drafts, dispute_of, names }
+import settling { Entitlements, Item, Offer, Party, fairest, settle, trade_offs }
+import ./answers { equals, names }
+import ./disputes { Draft, Drafts, dispute_of }
 
 // Each party's points are in units of 1 / parts. `taken` has the indivisible items that go to the
 // first party.
@@ -100,10 +101,6 @@ fn by_search(items: [Item], due: Entitlements) -> List<Trial> {
   found.sorted_by(trial => behind_in(trial, due) != smaller)
 }
 
-fn equals(points: Fraction, numerator: i128, denominator: i128) -> Bool {
-  points.numerator * denominator == numerator * points.denominator
-}
-
 fn gap_text(points: i128, parts: i128, ideal: i128, ideal_parts: i128) -> Text {
   (top, bottom) = (Int(max(ideal * parts - points * ideal_parts, 0)), Int(parts * ideal_parts))
   divisor = top.gcd(bottom)
@@ -152,9 +149,14 @@ fn check(items: [Item], due: Entitlements) {
   }
 }
 
-type Due = Int where 1 <= it <= 1000
+// The search's own arithmetic would overflow on the largest entitlements.
+type SearchableEntitlement = Int where 1 <= it <= 1000
 
-test "the offers are those that a search finds" (drafts: Drafts, first: Due, second: Due) {
+test "the offers are those that a search finds" (
+  drafts: Drafts,
+  first: SearchableEntitlement,
+  second: SearchableEntitlement,
+) {
   check(dispute_of(drafts), Entitlements { first, second })
 }
 

@@ -1,5 +1,6 @@
 // Compares the package with the procedure as SPEC.md words it, which knows nothing of the curve.
-import settling { Entitlements, Fraction, Item, Settlement, settle }
+import settling { Entitlements, Item, Settlement, settle }
+import ./answers { equals }
 import ./disputes { Drafts, dispute_of }
 
 // Each party's points, in units of 1 / parts.
@@ -47,10 +48,6 @@ fn by_the_book(
   }
 
   Score { first, second, is_matched: first * due_second == second * due_first }
-}
-
-fn equals(points: Fraction, numerator: i128, denominator: i128) -> Bool {
-  points.numerator * denominator == numerator * points.denominator
 }
 
 fn agrees(settlement: Settlement, score: Score) -> Bool {

@@ -1,13 +1,6 @@
 import settling { Entitlement, Entitlements, Item, Points, WrongTotal, fairest, settle, trade_offs }
-import ./disputes { divorce, indivisible, item, summary }
-
-fn settled(items: [Item], first: Int = 1, second: Int = 1) -> Text {
-  match settle(items, Entitlements { first, second }).resolution {
-    :matched(settlement) => summary(settlement)
-    :unmatched(settlement) => "unmatched: {summary(settlement)}"
-    :indivisible(choice) => "{summary(choice.to_first)}, or {summary(choice.to_second)}"
-  }
-}
+import ./answers { settled, summary }
+import ./disputes { divorce, indivisible, item, pottery }
 
 test "the most closely valued item is the one that's split" {
   expect settled(divorce())
@@ -58,9 +51,8 @@ test "the largest entitlements are exact" {
 }
 
 test "an item that can't be divided gives the settlement on each side of it" {
-  items = [item("sign", 30, 10), indivisible("van", 50, 40), item("kiln", 20, 50)]
-  expect settled(items) == "sign + van = 80 | kiln = 50, or sign = 30 | van + kiln = 90"
-  :indivisible(choice) = settle(items).resolution else panic("the van was divided")
+  expect settled(pottery()) == "sign + van = 80 | kiln = 50, or sign = 30 | van + kiln = 90"
+  :indivisible(choice) = settle(pottery()).resolution else panic("the van was divided")
   expect choice.item.name == "van"
   expect summary(choice.ideal) == "sign + 2/3 van = 190/3 | kiln + 1/3 van = 190/3"
 }

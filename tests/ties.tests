@@ -1,18 +1,9 @@
-import settling { Entitlements, Item, fairest, settle, trade_offs }
-import ./disputes { Draft, Drafts, dispute_of, indivisible, item, names, summary }
-
-fn matched(items: [Item], first: Int = 1, second: Int = 1) -> Text? {
-  resolution = settle(items, Entitlements { first, second }).resolution
-  if resolution is :matched(settlement) { summary(settlement) } else { none }
-}
-
-fn alternatives(items: [Item]) -> Text? {
-  :indivisible(choice) = settle(items).resolution else return none
-  "{summary(choice.to_first)}, or {summary(choice.to_second)}"
-}
+import settling { Entitlements, Item, settle, trade_offs }
+import ./answers { ideal_in, names, offered, settled, summary }
+import ./disputes { Draft, Drafts, dispute_of, indivisible, item, pottery }
 
 test "of tied items, those listed earlier go to the first party" {
-  expect matched([item("van", 45, 45), item("kiln", 45, 45), item("cash", 10, 10)])
+  expect settled([item("van", 45, 45), item("kiln", 45, 45), item("cash", 10, 10)])
     == "van + 1/9 kiln = 50 | cash + 8/9 kiln = 50"
 }
 
@@ -23,41 +14,41 @@ test "the listed order of tied items can decide whether anything is split" {
     ([stock, cash, tools], "stock = 50 | cash + tools = 50"),
   )
 
-  expect matched(items) == expected
-  expect fairest(items).map(offer => summary(offer.settlement)) == [expected]
+  expect settled(items) == expected
+  expect offered(items) == [expected]
 }
 
 test "a tied item that can be divided is split in place of one that can't" {
-  expect matched([indivisible("van", 45, 45), indivisible("kiln", 45, 45), item("cash", 10, 10)])
+  expect settled([indivisible("van", 45, 45), indivisible("kiln", 45, 45), item("cash", 10, 10)])
     == "van + 1/2 cash = 50 | kiln + 1/2 cash = 50"
 }
 
 test "tied items are regrouped if that avoids a split" {
   items = [30, 30, 20, 20].map(points => indivisible("lot {points}", points, points))
-  expect matched(items) == "lot 30 + lot 20 = 50 | lot 30 + lot 20 = 50"
+  expect settled(items) == "lot 30 + lot 20 = 50 | lot 30 + lot 20 = 50"
 }
 
 test "an item that isn't tied is never split instead, since that would cost both parties" {
-  expect matched([indivisible("van", 46, 45), indivisible("kiln", 44, 45), item("cash", 10, 10)])
+  expect settled([indivisible("van", 46, 45), indivisible("kiln", 44, 45), item("cash", 10, 10)])
     == "van + 9/20 cash = 101/2 | kiln + 11/20 cash = 101/2"
 
-  expect matched([item("sign", 30, 10), indivisible("van", 50, 40), item("kiln", 20, 50)]) is none
+  expect settle(pottery()).resolution is :indivisible(_)
 }
 
 test "items that tie at a ratio other than 1 to 1 are reordered too" {
-  expect matched([item("sign", 20, 10), indivisible("van", 40, 45), item("stock", 40, 45)])
+  expect settled([item("sign", 20, 10), indivisible("van", 40, 45), item("stock", 40, 45)])
     == "sign + 14/17 stock = 900/17 | van + 3/17 stock = 900/17"
 
-  expect matched([item("stock", 30, 10), indivisible("van", 30, 10), item("kiln", 40, 80)], 2, 3)
+  expect settled([item("stock", 30, 10), indivisible("van", 30, 10), item("kiln", 40, 80)], 2, 3)
     == "van + 9/11 stock = 600/11 | kiln + 2/11 stock = 900/11"
 
   whole = [indivisible("van", 40, 60), indivisible("kiln", 20, 30), indivisible("sign", 40, 10)]
-  expect matched(whole) == "sign + kiln = 60 | van = 60"
+  expect settled(whole) == "sign + kiln = 60 | van = 60"
 }
 
 test "a tied item that's a fraction of a point too large is passed over" {
   lots = [34, 30, 26].map(points => indivisible("lot {points}", points, points))
-  expect matched(lots + [item("cash", 10, 10)], 1, 2)
+  expect settled(lots + [item("cash", 10, 10)], 1, 2)
     == "lot 30 + 1/3 cash = 100/3 | lot 34 + lot 26 + 2/3 cash = 200/3"
 }
 
@@ -84,8 +75,8 @@ test "if every order would split a tied item, the alternatives follow the listed
 
 test "the listed order of tied items can decide which party might get nothing" {
   (van, sign) = (indivisible("van", 90, 90), indivisible("sign", 10, 10))
-  expect alternatives([van, sign]) == "van = 90 | sign = 10, or  = 0 | van + sign = 100"
-  expect alternatives([sign, van]) == "sign + van = 100 |  = 0, or sign = 10 | van = 90"
+  expect settled([van, sign]) == "van = 90 | sign = 10, or  = 0 | van + sign = 100"
+  expect settled([sign, van]) == "sign + van = 100 |  = 0, or sign = 10 | van = 90"
 }
 
 // Whether some division that splits at most one item, a divisible one, gives exactly these points.
@@ -120,13 +111,14 @@ fn asks_needlessly(items: [Item], entitlements: Entitlements) -> Bool {
   is_reachable(items, a.numerator * b.denominator, b.numerator * a.denominator, parts)
 }
 
-type Due = Int where 1 <= it <= 4
+// Entitlements this small often stop in a tie at a whole number of points.
+type TinyEntitlement = Int where 1 <= it <= 4
 
 // Parties who agree on every item make the most ties.
 test "the parties only have to choose if nothing else reaches the ideal" (
   drafts: Drafts,
-  first: Due,
-  second: Due,
+  first: TinyEntitlement,
+  second: TinyEntitlement,
 ) {
   agreed = drafts.map(draft => Draft { ..draft, second: draft.first })
   items = dispute_of(each(copy drafts, agreed))
@@ -163,11 +155,7 @@ test "the parties only have to choose if they must, at whatever ratio the items 
 
 test "the curve is in the same order as the settlement" (drafts: Drafts) {
   outcome = settle(dispute_of(drafts.map(draft => Draft { ..draft, second: draft.first })))
-  settlement = match outcome.resolution {
-    :matched(found) | :unmatched(found) => found
-    :indivisible(choice) => choice.ideal
-  }
-
+  settlement = ideal_in(outcome.resolution)
   ranking = outcome.curve.ranking
   expect settlement.first == ranking.first_items(settlement.first.size)
   expect settlement.second == ranking.last_items(settlement.second.size)

@@ -2,6 +2,7 @@ import big { Integer }
 import settling {
   Counts, Entitlement, Entitlements, Fraction, Item, Settlement, Split, Units, fairest, settle,
 }
+import ./answers { ideal_in }
 import ./disputes { Drafts, dispute_of, indivisible, item, pottery }
 
 fn fairest_settlement(items: [Item], first: Int, second: Int) -> Settlement {
@@ -87,12 +88,7 @@ fn rounded_alone(portion: Fraction, units: Units) -> (Int, Bool) {
 
 fn check(items: [Item], due: Entitlements, units: Units) {
   var splits = fairest(items, due).filter_map(offer => offer.settlement.split)
-  ideal = match settle(items, due).resolution {
-    :matched(settlement) | :unmatched(settlement) => settlement
-    :indivisible(choice) => choice.ideal
-  }
-
-  if ideal.split is some(split) { splits.push(split) }
+  if ideal_in(settle(items, due).resolution).split is some(split) { splits.push(split) }
   for split in splits {
     (first, _) = rounded_alone(split.first, units)
     (second, is_half) = rounded_alone(split.second, units)
