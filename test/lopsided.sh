@@ -1,4 +1,4 @@
 #!/bin/sh
 # A split whose portions don't add up to one is never counted. A Stet test can't expect a panic.
-printed=$(stet run callers/lopsided.stet)
+printed=$(stet run misuse/lopsided.stet)
 [ $? -eq 101 ] && [ -z "$printed" ]
