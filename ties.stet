@@ -78,6 +78,7 @@ fn points_needed(ranking: [Item], like: Item, ideal: Fraction) -> Needed {
     is_near(ranking, like, sum, ideal.numerator, ideal.denominator)
       == (needed.least <= sum <= needed.most)
   } by {
+    // There's one step for each end of the range.
     rounding_keeps_order(ideal, secured + sum)
     rounding_keeps_order(ideal, secured + sum + adjustable)
   }
@@ -98,7 +99,6 @@ fn pick(movable: [Item], needed: Needed) -> Picks? {
   }
 
   amounts: List<Points> = movable.map(item => item.first)
-  prove amounts == amounts_of(movable)
   chosen = try subset_between(amounts, needed.least, needed.most)
   var first = List<Item>(), second = List<Item>()
   for at, item in movable {
@@ -116,9 +116,7 @@ fn pick(movable: [Item], needed: Needed) -> Picks? {
 fn regrouped(ranking: [Item], like: Item, take picks: Picks) -> List<Item> {
   claim result == (old picks).first + unmoved(ranking, like) + (old picks).second
 
-  staying = ranking.filter(item => not is_movable(item, like))
-  prove staying == unmoved(ranking, like)
-  picks.first + staying + picks.second
+  picks.first + ranking.filter(item => not is_movable(item, like)) + picks.second
 }
 
 // Returns the positions of some amounts whose sum is in the range. It keeps one subset for each

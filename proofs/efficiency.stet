@@ -40,7 +40,7 @@ pub proof fn none_is_higher(items: [Item], other: Division, p: Int, q: Int) {
   }
 }
 
-pub proof fn mix_is_at_most_larger(a: Int, b: Int, share: Int, parts: Int) {
+proof fn mix_is_at_most_larger(a: Int, b: Int, share: Int, parts: Int) {
   require 0 <= share <= parts
   claim a * share + b * (parts - share) <= max(a, b) * parts
 }
@@ -93,9 +93,6 @@ pub proof fn split_is_highest(settlement: Settlement, like: Item, ranking: [Item
   prove ranking[..cut] == settlement.first and ranking[cut..] == [like] + settlement.second
   cut_is_highest(ranking, ranking, cut, like.second, like.first)
   prove second_total(ranking[cut..]) == like.second + second_total(settlement.second)
-  prove like.second * first_total(settlement.first)
-      + like.first * (like.second + second_total(settlement.second))
-    == highest(ranking, like.second, like.first)
 }
 
 proof fn trade_is_on_frontier(items: [Item], ranking: [Item], from: Corner, to: Corner) {

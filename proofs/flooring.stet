@@ -194,7 +194,6 @@ pub proof fn floor_is_out_of_reach(
 
   (start, end) = (best_for_second(allotment, ranking), best_for_first(allotment, ranking))
   following_is_cutting(nearest, allotment, ranking, cut)
-  prove score_of(nearest) == if past > 0 { start } else { end }
   allotted_is_received(balanced, allotment, ranking)
   prove every other: Score {
     if is_within(other, allotment, ranking) { not keeps_floor(other, due) }

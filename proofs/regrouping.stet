@@ -130,11 +130,6 @@ proof fn stops_in_the_middle(
     <= (ahead + first_total(front) + first_total(middle)) * points.denominator
 
   claim if is_partway(points, ahead + first_total(all[..at]), all[at].first) { middle.has(all[at]) }
-
-  start = ahead + first_total(all[..at])
-  if at < front.size {
-    mul_monotonic(start + all[at].first, ahead + first_total(front), points.denominator)
-  }
 }
 
 proof fn ties_rank_alike(a: Item, b: Item, item: Item) {
@@ -172,8 +167,6 @@ proof fn total_before_item(front: [Item], like: Item, back: [Item]) {
     == first_total(front)
 
   prove points_ahead(front, like) + first_total(tied_with(front, like)) == first_total(front)
-
-  prove points_ahead(back, like) == 0
 }
 
 // The item that a settlement splits is the one that the listed order stops in.
@@ -196,6 +189,8 @@ pub proof fn split_is_partway(ideal: Settlement, like: Item, ranking: [Item], it
 
   prove is_partway(points, first_total(front), like.first) by {
     (received, unit) = (first_receives(ideal), unit_of(ideal))
+
+    // The points are past the start of the item, and short of its end.
     bound_is_by_value(points, received, unit, 1, first_total(front))
     bound_is_by_value(points, received, unit, 1, first_total(front) + like.first)
   }

@@ -19,17 +19,12 @@ pub proof fn stop_is_sound(settlement: Settlement, curve: Curve, past: Int, item
   claim if settlement.split is some(split) { split.item.first > 0 and split.item.second > 0 }
 
   Curve { ranking, corners } = curve
-  cut = settlement.first.size
-  cuts_are_consecutive(corners, corners.size - 1)
   cuts_are_consecutive(corners, at)
-  prove ranking[..cut] == settlement.first
   if settlement.split is some(split) {
-    prove ranking[cut] == split.item
+    prove ranking[settlement.first.size] == split.item
     moves_one_item(ranking, corners[at], corners[at + 1])
     split_is_highest(settlement, split.item, ranking)
     highest_is_efficient(items, score_of(settlement), split.item.second, split.item.first)
-  } else {
-    prove ranking[cut..] == settlement.second
   }
 }
 

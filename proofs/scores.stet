@@ -18,9 +18,9 @@ pub proof fn fairer_is_no_lower(a: Score, b: Score, due: Entitlements) {
   require a.unit > 0, b.unit > 0, is_no_less_fair(a, b, due)
   claim lower_of(a, due) * b.unit >= lower_of(b, due) * a.unit
 
+  // These put both scores in the same units.
   lower_scales(a, due, b.unit)
   lower_scales(b, due, a.unit)
-  scaling_keeps_order(a.first * b.unit, b.first * a.unit, due.second)
 }
 
 pub proof fn fairness_is_transitive(a: Score, b: Score, c: Score, due: Entitlements) {
@@ -65,12 +65,6 @@ pub proof fn order_is_by_value(
 ) {
   require a_unit > 0, has_value(a, a_top, a_unit), b_unit > 0, has_value(b, b_top, b_unit)
   claim is_less(a, a_factor, b, b_factor) == (a_top * a_factor * b_unit < b_top * b_factor * a_unit)
-
-  scaling_keeps_order(
-    a_top * a_factor * b_unit,
-    b_top * b_factor * a_unit,
-    a.denominator * b.denominator,
-  )
 }
 
 pub spec fn is_less(a: Fraction, a_factor: Int, b: Fraction, b_factor: Int) -> Bool {
@@ -170,7 +164,6 @@ pub proof fn newcomer_takes_over(
   claim are_rivals(next, due) and has_as_fair(next, score_of(newcomer), due)
   claim every other in done { has_as_fair(next, score_of(other), due) }
 
-  prove are_rivals(outlasting(kept, newcomer, due), due)
   prove every other in done { has_as_fair(next, score_of(other), due) } by {
     if kept.first_where(winner => is_no_less_fair(score_of(winner), score_of(other), due))
         is some(winner) {

@@ -13,10 +13,7 @@ import ../rules {
 import ../settlement { Settlement }
 import ./bounds { is_within_total }
 import ./divisions { division_of, relisted }
-import ./efficiency {
-  highest, highest_is_unimproved, is_highest, is_under, mix_is_at_most_larger, none_is_higher,
-  split_is_highest,
-}
+import ./efficiency { highest, is_highest, is_under, none_is_higher, split_is_highest }
 import ./subsets { can_make, first_is_optional }
 import ./uniqueness { resolutions_agree }
 import ./values { bound_is_by_value }
@@ -96,7 +93,6 @@ proof fn as_good_is_equal(items: [Item], like: Item, best: Score, other: Score) 
   claim is_highest(items, like, other)
   claim other.first * best.unit == best.first * other.unit
 
-  highest_is_unimproved(best, other, like.second, like.first, top)
   scaling_keeps_order(
     like.second * other.first + like.first * other.second,
     top * other.unit,
@@ -120,13 +116,11 @@ proof fn whole_sum_can_be_made(items: [Item], division: Division, like: Item) {
 
   if items.size > 0 {
     whole_sum_can_be_made(items[1..], division.rest(), like)
-    (ties, later) = (whole_ties(items, like), whole_ties(items[1..], like))
     if is_whole_tie(items[0], like) {
-      prove ties == [items[0]] + later
-      prove amounts_of(ties)[1..] == amounts_of(later)
-      first_is_optional(amounts_of(ties), whole_sum(items[1..], division.rest(), like))
-    } else {
-      prove ties == later
+      first_is_optional(
+        amounts_of(whole_ties(items, like)),
+        whole_sum(items[1..], division.rest(), like),
+      )
     }
   }
 }
@@ -141,17 +135,8 @@ proof fn highest_is_near(items: [Item], other: Division, like: Item) {
     (item, share, parts) = (items[0], other.shares[0], other.parts)
     (a, b) = (like.second * item.first, like.first * item.second)
     none_is_higher(items[1..], other.rest(), like.second, like.first)
-    mix_is_at_most_larger(a, b, share, parts)
-    prove highest(items, like.second, like.first)
-      == max(a, b) + highest(items[1..], like.second, like.first)
     prove a * share + b * (parts - share) == max(a, b) * parts
-    prove is_highest(items[1..], like, score_from(items[1..], other.rest()))
     highest_is_near(items[1..], other.rest(), like)
-    prove points_ahead(items, like)
-      == points_ahead(items[1..], like) + if a > b { item.first } else { 0 }
-    prove adjustable_points(items, like)
-      == adjustable_points(items[1..], like)
-        + if has_same_ratio(item, like) and item.is_divisible { item.first } else { 0 }
 
     item_is_near(
       item,
@@ -181,9 +166,6 @@ proof fn item_is_near(item: Item, like: Item, share: Int, parts: Int, least: Int
     == if has_same_ratio(item, like) and item.is_divisible { item.first } else { 0 }
 
   claim least * parts <= item.first * share <= (least + adjustable) * parts
-
-  prove (if a > b { share == parts }) and if a < b { share == 0 }
-  mul_monotonic(share, parts, item.first)
 }
 
 proof fn same_points_are_in_reach(ideal: Settlement, other: Settlement, items: [Item]) {
