@@ -1,232 +1,206 @@
 # settling
-A Stet package that divides disputed items between two parties by the adjusted winner procedure.
-Each party spreads a hundred points over the items. Each item goes to whoever values it more, and
-then the most closely valued ones move across until the parties' points match their entitlements.
+This Stet package helps two partners divide the things that they both want, as when they wind up a
+venture. Each partner spreads a hundred points over the items, and the package says who gets what. It
+splits at most one item, and the partners may be entitled to unequal shares.
 
-Add it to your program with `stet add PATH/TO/THIS/FOLDER local/settling`.
+It follows the adjusted winner procedure. Each item goes to whoever values it more, and then the most
+closely valued ones move across until the partners' points match their entitlements.
 
-```stet
-import local/settling { Entitlements, Item, settle }
+## Which call to use
+- **Use `fairest` to get a settlement that both can sign.** It never splits an item that can't be
+  divided, such as a van. Most programs need only this call, and `in_units` to write up a split item.
+- Use `settle` to see what the procedure itself gives. If that would split an item that can't be
+  divided, it leaves the partners with a choice.
+- Use `trade_offs` to show every efficient way to divide the items, whatever the entitlements are.
 
-fn main() {
-  items = [
-    Item { name: "brand", first: 35, second: 10, is_divisible: false },
-    Item { name: "stock", first: 50, second: 40 },
-    Item { name: "van", first: 15, second: 50, is_divisible: false },
-  ]
+## From points to a settlement
+Add the package to your program with `stet add PATH/TO/THIS/FOLDER local/settling`.
 
-  // Leave the entitlements out if they're equal.
-  match settle(items, Entitlements { first: 3, second: 2 }).resolution {
-    :matched(settlement) | :unmatched(settlement) => {
-      Console.print("{settlement.first_points} points to {settlement.second_points}")
-      if settlement.split is some(split) {
-        Console.print("{split.item.name}: {split.first} to {split.second}")
-      }
-    }
-    :indivisible(choice) => Console.print("Decide who gets the {choice.item.name}")
-  }
-}
-```
-This prints `885/11 points to 590/11` and `stock: 10/11 to 1/11`. demo/main.stet is a longer example,
-which `stet run demo/main.stet` runs.
-
-When the item that `settle` would split can't be divided, `fairest` finds the fairest settlement that
-can really be carried out. It takes the same arguments.
+Ada and Ben are winding up their pottery, and are entitled to equal shares. The package calls Ada the
+*first* party, and Ben the *second*.
 
 ```stet
-import local/settling { Item, fairest }
+import local/settling { Entitlements, Item, Settlement, fairest }
 
 fn main() {
+  // Each partner's points add up to 100.
   items = [
-    Item { name: "sign", first: 30, second: 10 },
+    Item { name: "stock", first: 30, second: 10 },
     Item { name: "van", first: 50, second: 40, is_divisible: false },
-    Item { name: "kiln", first: 20, second: 50 },
+    Item { name: "cash", first: 20, second: 50 },
   ]
 
-  offers = fairest(items)
-  if offers.size == 2 { Console.print("Toss a coin between these") }
+  offers = fairest(items, Entitlements { first: 1, second: 1 })
+  if offers.size == 2 { Console.print("Toss a coin between these two.") }
   for offer in offers {
-    Console.print("{offer.settlement.first_points} points to {offer.settlement.second_points}")
-    Console.print("{offer.first_below_ideal} and {offer.second_below_ideal} below the ideal")
+    print_agreement(offer.settlement)
+    if not (offer.first_gets_share and offer.second_gets_share) {
+      Console.print("Someone misses their share, so think about a sale or a payment.")
+    }
   }
 }
+
+fn print_agreement(settlement: Settlement) {
+  for item in settlement.first { Console.print("Ada gets the {item.name}.") }
+  for item in settlement.second { Console.print("Ben gets the {item.name}.") }
+  if settlement.split is some(split) {
+    percent = split.in_units()
+    Console.print("Ada gets {percent.first}% of the {split.item.name}, and Ben {percent.second}%.")
+  }
+
+  Console.print("Ada has {settlement.first_points} points, and Ben {settlement.second_points}.")
+}
 ```
-This prints `115/2 points to 115/2` and `35/6 and 35/6 below the ideal`. The first party has the van
-and a quarter of the sign. `settle` only offers 80 points to 50, or 30 to 90.
 
-## What goes in
-- An `Item` has the whole number of points, from 0 to 100, that the `first` and the `second` party put
-  on it. A number outside that range is your program's bug, and panics. So check one that a person
-  typed with `Points.of(n)`, which returns none if it's out of range.
-- Each party's points must add up to 100. Otherwise the call fails with `WrongTotal { party, total }`.
-- `Entitlements` are two positive Ints, which `Entitlement.of(n)` checks. Only their ratio matters.
+It prints this.
 
-## What `settle` and `trade_offs` return
-`settle` returns a `resolution` and a `curve`. `trade_offs(items)` returns just a curve.
+```text
+Ada gets the van.
+Ben gets the cash.
+Ada gets 25% of the stock, and Ben 75%.
+Ada has 115/2 points, and Ben 115/2.
+```
+
+So each gets 57.5 of their own hundred points. For a longer example, run `stet run demo/main.stet`.
+
+No rule can make every dispute fair to both when items can't be divided, and **the smaller entitlement
+may get nothing**. If there's only an indivisible house, the larger entitlement gets it, even at 51 to
+49. When a party misses its share, a sale or a payment is the way to make it up.
+
+## What you pass in
+An `Item` has a name, and the whole number of points, from 0 to 100, that each party put on it. It can
+be divided unless you say otherwise. Each party's points must add up to 100, or the call fails with
+`WrongTotal { party, total }`.
+
+`Entitlements` are two positive Ints, and only their ratio matters. They're equal if you leave them out.
+
+A number that's out of range is your program's bug, and panics. So check one that a person typed with
+`Points.of(n)`, `Entitlement.of(n)` or `Units.of(n)`, which return none if it's out of range.
+
+Very long names make `fairest` slow and use a lot of memory, so limit any that come from strangers.
+
+## What you get back
+A `Settlement` has the items that `first` and `second` get whole, the `split` item if there is one, and
+`first_points` and `second_points`. Portions and points are exact `Fraction`s, which print as `10/11`,
+and have `numerator`, `denominator` and `to_float()`. NOTES.md says how ties between items are broken.
+
+### From `fairest`
+Whole items can't always give equal points, or half to each party, so `fairest` comes as close as they
+allow. These words say what that means.
+
+- A division is *workable* if it splits no indivisible item.
+- A party's *standing* is its points divided by its entitlement. The one with the lower standing is
+  *behind*.
+- A party's *share* is its entitlement's share of 100 points.
+- The *floor* is the larger share minus the smaller, which is 50 points at 3 to 1, and nothing between
+  equals. A division *keeps* it if the larger entitlement gets at least that many points. A divisible
+  item may be split to reach it.
+- Of the workable divisions that keep the floor, the *fairest* are those whose lower standing is
+  highest, leaving out any that another improves for one party without hurting the other. So an uneven
+  settlement beats a level one that's worse for both.
+
+`fairest` returns a list of one or two `Offer`s. Two have a different party behind in each, and the
+parties can toss a coin. The first of two puts the larger entitlement ahead, or the first party if
+they're equal.
+
+| Field of an `Offer` | Meaning |
+|-|-|
+| `settlement` | It says who gets what. |
+| `behind` | It's `:first` or `:second`, or none if the standings are level. |
+| `first_below_ideal`, `second_below_ideal` | The party would get this many more points if every item could be divided. It's zero if the party gets that much already. |
+| `first_gets_share`, `second_gets_share` | It's true if the party gets at least its share. |
+
+The points below the ideal are exact `WideFraction`s. One prints like a `Fraction` and has `to_float()`,
+but its `numerator` and `denominator` are `big.Nat`s, since large entitlements take them past an i128.
+
+### From `in_units`
+An agreement says 25%, or 60 of the 240 pots, and not 1/4 of the stock. `split.in_units(240)` returns
+the `Counts` of units that `first` and `second` get. The number of units is any positive Int, and is 100
+if you leave it out.
+
+Each count is rounded to the nearest whole number, which may be zero. If both end in exactly a half, the
+first party gets the odd unit, so half each of 5 pots is 3 and 2. The counts are only for writing up the
+agreement. The settlement keeps its exact portions and points, so rounding doesn't change who is behind.
+
+### From `settle` and `trade_offs`
+`settle` takes the same arguments as `fairest`, and returns a `resolution` and a `curve`.
+`trade_offs(items)` returns just a curve.
 
 | Resolution | Meaning |
 |-|-|
 | `:matched(settlement)` | The parties' points are exactly in the ratio of their entitlements. |
 | `:unmatched(settlement)` | One party has all 100 of its points and is still short. Moving more would only hurt the other. |
-| `:indivisible(choice)` | An efficient match would split `choice.item`, which can't be divided. `choice.to_first` and `choice.to_second` are the whole-item settlements on either side of `choice.ideal`. |
+| `:indivisible(choice)` | The settlement `choice.ideal` matches, but splits `choice.item`, which can't be divided. The alternatives, `choice.to_first` and `choice.to_second`, differ from it only in giving that item whole to one party. |
 
-A `Settlement` has the items that `first` and `second` get whole, the `split` item if there is one,
-and `first_points` and `second_points`. Portions and points are exact `Fraction`s, which print as
-`10/11`, and have `numerator`, `denominator` and `to_float()`.
+The *ideal* is `choice.ideal`, or else the settlement that's reached. For Ada and Ben, it splits the van,
+and the alternatives are 80 points to 50, and 30 to 90.
 
-A `Curve` has the items in a `ranking`, and `corners` from the second party's best to the first's. At
-a corner the first party has `ranking[..cut]` and the second has the rest, for `first_points` and
-`second_points`. Splitting the item between two corners gives the straight line that joins them. The
-curve treats every item as divisible, and shows only one order of items with the same ratio.
-
-## What `fairest` returns
-A division is *workable* if it splits no indivisible item. A party's *standing* is its points divided
-by its entitlement, and the party with the lower standing is *behind*. A party's *share* is its
-entitlement's share of 100 points, and the *floor* is the larger share minus the smaller: 50 points at
-3 to 1, 98 at 99 to 1, and nothing between equals.
-
-The larger entitlement always gets at least the floor, so it never misses its share by more than the
-other's whole share. Exactly the floor is enough, and a divisible item may be split to reach it. Of the
-workable divisions that keep the floor, the *fairest* are those whose lower standing is as high as it
-can be, leaving out any that another improves for one party without hurting the other. So an uneven
-settlement beats a level one that's worse for both.
-
-That leaves one pair of points, or two with a different party behind in each. `fairest` returns a list
-with an `Offer` for each, and with two, the parties can toss a coin. The first of two puts the larger
-entitlement ahead, or the first party if they're equal. Where `settle` is `:matched` or `:unmatched`,
-that settlement is the only offer.
-
-| Field of an `Offer` | Meaning |
-|-|-|
-| `settlement` | Who gets what, as a `Settlement`. |
-| `behind` | `:first`, `:second`, or none if the standings are level. |
-| `first_below_ideal`, `second_below_ideal` | How many more points the party would get if every item could be divided, or zero if it gets that much already. |
-| `first_gets_share`, `second_gets_share` | Whether the party gets at least its entitlement's share of 100 points. If not, a sale or a payment can make it up. |
-
-The points below the ideal are exact `WideFraction`s. One prints like a `Fraction` and has
-`to_float()`, but its `numerator` and `denominator` are `big.Nat`s, since large entitlements take them
-past an i128.
-
-Whole items can't always give equal points, or half to each party, or be as efficient as a division
-that cuts them. So `fairest` doesn't promise those, and has its own promises below.
-
-No rule can make every such dispute fair to both, and **the smaller entitlement may get nothing**. If
-there's only an indivisible house, the larger entitlement gets it, even at 51 to 49. When a party
-misses its share, a sale or a payment is the way to make it up.
-
-NOTES.md says how ties are broken, and who gets an item that nobody wants.
-
-## The split item in whole units
-An agreement says 91%, or 218 of the 240 pots, and not 10/11 of the stock. `split.in_units(units)`
-takes the split item of any settlement, and returns the `Counts` that `first` and `second` get.
-
-```stet
-import local/settling { Entitlements, Item, fairest }
-
-fn main() {
-  items = [
-    Item { name: "brand", first: 35, second: 10, is_divisible: false },
-    Item { name: "stock", first: 50, second: 40 },
-    Item { name: "van", first: 15, second: 50, is_divisible: false },
-  ]
-
-  for offer in fairest(items, Entitlements { first: 3, second: 2 }) {
-    if offer.settlement.split is some(split) {
-      percent = split.in_units()  // There are 100 units if you leave the number out.
-      pots = split.in_units(240)
-      Console.print("{percent.first}% to {percent.second}%, or {pots.first} pots to {pots.second}")
-    }
-  }
-}
-```
-This prints `91% to 9%, or 218 pots to 22`.
-
-- A count is the party's portion times the number of units, rounded to the nearest whole number. It
-  may be zero.
-- The counts always add up to the number of units. So if both end in exactly a half, the first party's
-  goes up and the second's goes down: half each of 5 pots is 3 and 2.
-- The number of units is any positive Int. Any other number is your program's bug, and panics. So
-  check one that a person typed with `Units.of(n)`, which returns none if it isn't positive.
-- A `Split`'s portions always add up to one. Building or changing one so that they don't panics too,
-  so it's never counted.
-- The counts are only for writing up the agreement. The settlement keeps its exact portions and
-  points, and rounding doesn't change who is behind.
+A `Curve` has the items in a `ranking`, and a list of `corners`. At a corner, the first party has
+`ranking[..cut]` and the second has the rest, for `first_points` and `second_points`. Splitting the item
+between two corners gives the straight line that joins them. The curve treats every item as divisible,
+and shows only one order of items whose points are in the same ratio.
 
 ## What's proved
-These hold for any points, entitlements and number of units that are in range. A number that's out of
-range panics as your program builds an `Item` or `Entitlements`, or calls `in_units`.
+These hold for any points, entitlements and number of units that are in range. What they say about
+fairness is true of the exact portions, and rounding to whole units can leave a party with less.
 
-What's promised about points and fairness is true of the exact portions. Rounding to whole units can
-leave a party with less: half each of one unit is 1 and 0.
+The exact promises are the claims in settling.stet and proved.stet, and on `in_units` in
+settlement.stet. Their terms are defined in rules.stet.
 
-rules.stet and proved.stet state the promises exactly.
+These are true of every call:
+- It always finishes, and never panics. `fairest`, `settle` and `trade_offs` fail exactly when a total
+  isn't 100, and `WrongTotal` then names a party whose total is wrong, and that total.
+- Every settlement hands out each item exactly once, and the points shown are the points received. At
+  most one item is split, and its portions add up to exactly one. Only `choice.ideal` ever splits an
+  item that can't be divided.
+- Each field of an `Offer`, and each resolution, means what its table says.
+- Every `Fraction` and `WideFraction` is in lowest terms, and two are `==` exactly when they have the
+  same value.
+- The order of the list never changes the points of the ideal or of the offers, or how many offers there
+  are. The order of tied items can change `settle`'s alternatives, and their points.
 
-Of `settle` and `trade_offs`:
-- Every settlement, including each alternative, hands out every item exactly once. At most one item
-  is split, its portions add up to exactly one, and the points shown are the points received.
-- No other division, however many items it splits, helps one party without hurting the other.
-- Each resolution means what the table says. A `:matched` or `:unmatched` settlement never splits an
-  item that can't be divided, and the two alternatives differ only in who gets that item.
-- With equal entitlements, both parties receive the same number of their own points, and at least 50.
-  With any entitlements, each receives at least its entitlement's share of 100 points. When the split
-  item can't be divided, both promises are about `choice.ideal`, and an alternative may give less.
-- The curve runs from where the second party has 100 points to where the first has. Each corner shows
-  the right points. No division improves on a corner, or on a point between two neighboring corners,
-  for one party without hurting the other.
-- The ranking runs from the highest ratio of the first party's points to the second's, to the lowest.
-  The settlement follows the curve that comes with it: the first party has the start of the ranking,
-  the second has its end, and a split item is between them.
-- The second party gets no part of an item that it gave no points to, so one that nobody wants goes
-  whole to the first.
-- `:indivisible` comes back only when the ideal can't be reached. Every division that leaves the
-  indivisible items whole gives one party less than `choice.ideal`, and every other order of the list
-  is `:indivisible` too. Splitting another item may still match the entitlements, with less for both.
-- Items with the same ratio keep their listed order in `trade_offs`. `settle` reorders them only if
-  their listed order would split one of them that can't be divided, and then returns `:matched`.
-- The order of the list never changes the points of a `:matched` or `:unmatched` settlement, or of
-  `choice.ideal`. The alternatives, and their points, can depend on the order of tied items.
-- Every `Fraction` is in lowest terms, and two are `==` exactly when they have the same value. So with
-  equal entitlements, `first_points == second_points` in a `:matched` settlement or `choice.ideal`.
-- `settle` and `trade_offs` always finish, never panic, and fail exactly when a total isn't 100.
-  `WrongTotal` names a party whose total is wrong, and that total.
-
-Of `fairest`:
-- Every settlement hands out each item exactly once, and never splits an indivisible one. At most one
-  item is split, its portions add up to exactly one, and the points shown are the points received.
-- In every offer, the larger entitlement gets at least the floor. So it never gets nothing, and with
-  three times the other's entitlement or more, it gets at least 50 points.
+These are true of `fairest`:
+- Every offer keeps the floor. So the larger entitlement never gets nothing, and with three times the
+  other's entitlement or more, it gets at least 50 points.
 - No workable division that keeps the floor, however many divisible items it splits, raises the lower
   standing. No workable division at all helps one party without hurting the other.
-- Every fairest division gives the same points as one of the offers. There's one offer, or two with a
-  different party behind in each, in the order given above.
-- The order of the list never changes the points, or whether there's one offer or two.
+- There's one offer, or two in the order given above, and every fairest division gives the same points
+  as one of them.
 - Where `settle` is `:matched` or `:unmatched`, that very settlement is the only offer.
-- Each field of an `Offer` means what the table says, taking the ideal from `settle`. Every
-  `WideFraction` is in lowest terms, and two are `==` exactly when they have the same value.
-- It always finishes, never panics, and fails exactly when a total isn't 100. `WrongTotal` names a
-  party whose total is wrong, and that total.
 
-Of `in_units`, for any positive number of units:
+These are true of `in_units`:
 - The two counts add up to the number of units, and neither is negative.
-- Neither count is more than half a unit away from its exact portion of the units. An exact half goes
-  up for the first party, and down for the second.
-- It always finishes, and never panics.
+- Neither count is more than half a unit from its exact portion, and a half is rounded as described above.
+
+These are true of `settle` and `trade_offs`:
+- No division, however many items it splits, helps one party without hurting the other, compared with
+  a settlement, an alternative, a corner, or a point between two neighboring corners.
+- The ideal gives each party at least its share. With equal entitlements, it gives both the same number
+  of their own points, and at least 50. An alternative may give less.
+- The second party gets no part of an item that it gave no points to.
+- The curve runs from where the second party has 100 points to where the first has, and each corner
+  shows the right points.
+- The ranking runs from the highest ratio of the first party's points to the second's, to the lowest.
+  In the ideal, the first party has the start of that ranking, the second has its end, and a split item
+  is between them.
+- `:indivisible` comes back only when the ideal can't be reached. Every workable division gives one
+  party less than the ideal, and every other order of the list is `:indivisible` too.
+- Items with the same ratio keep their listed order in `trade_offs`. `settle` reorders them only if
+  their listed order would split one of them that can't be divided, and then returns `:matched`.
 
 ## What's only tested
-- If your own program says `must not panic`, `stet release` accepts its calls to `settle`,
-  `trade_offs`, `fairest` and `in_units`, with no proof from you. It only has to check numbers from
-  outside with `Points.of`, `Entitlement.of` and `Units.of`. callers/ has such programs, and
-  slow/release_callers.sh releases them.
-- The points agree with a plain version that moves items across one at a time.
-- Which order `settle` picks, when several would spare an item that can't be divided.
-- Which division `fairest` picks, when `settle` reaches none and several give the same points, and
-  that an item that nobody wants then goes to the first party. Its offers are compared with a search
-  of every division of small disputes.
+- If your own program says `must not panic`, `stet release` accepts its calls to the package, with no
+  proof from you. It only has to check numbers from outside, as described above. callers/ has such
+  programs, and slow/release_callers.sh releases them.
+- The points from `settle` agree with a plain version that moves items across one at a time, and the
+  offers from `fairest` agree with a search of every division of small disputes.
+- The calls break the remaining ties as NOTES.md says. That covers which order `settle` picks when
+  several would spare an indivisible item, and which division `fairest` picks when `settle` reaches
+  none. It also covers `fairest` then giving the first party any item that nobody wants.
 - `fairest` settles a hundred contested indivisible items, among 500,000 that nobody wants, in well
   under a second. test/largest.stet allows ten, for slow machines.
-- Entitlements are equal if you leave them out, and an item can be divided unless you say otherwise.
-- There are 100 units if you leave the number out.
-- Which numbers are in range: `Points.of` accepts 0 to 100, and `Entitlement.of` and `Units.of` accept
-  the positive Ints.
-- How a `Fraction`, a `WideFraction` or a `WrongTotal` prints, and `to_float()`.
+- The defaults and the ranges of numbers are as described above.
+- Building or changing a `Split` so that its portions don't add up to one panics, so it's never counted.
+- Fractions and `WrongTotal` print correctly, and `to_float()` gives the right value.
 - If both totals are wrong, `WrongTotal` names the first party.
+- The example on this page prints what's shown.
